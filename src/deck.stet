@@ -65,3 +65,178 @@ fn Hammock.swung(self) -> Hammock {
   proof less_sweep_is_less_energy(next, self)
   next
 }
+
+// Whether each hammock hangs clear of the one before it, or just touches it.
+pub spec fn is_in_order(offsets: [Int]) -> Bool {
+  every i in 1..offsets.size { offsets[i - 1] - offsets[i] <= gap }
+}
+
+spec fn total_energy(row: [Hammock]) -> Int {
+  claim result >= 0
+
+  row.sum(hammock => energy(hammock))
+}
+
+// The hammocks at `left` and `left + 1` touch. `force` is the difference between their speeds.
+pub data Bump { left: Size, force: Int }
+
+// Where everyone hangs at the end of a beat, and who bumps there, from the bow to the stern.
+pub data Beat { offsets: List<Int>, bumps: List<Bump> }
+
+// The rules of a beat: nobody has passed through a neighbor, every bump is between two neighbors
+// who touch, every two who touch have a bump, and no pair has two.
+pub spec fn is_honest(beat: Beat) -> Bool {
+  is_in_order(beat.offsets)
+    and every bump in beat.bumps { is_touching(beat.offsets, bump.left) }
+    and every left in 0..beat.offsets.size {
+      if is_touching(beat.offsets, left) {
+        any bump in beat.bumps { bump.left == left }
+      }
+    }
+    and every i in 0..beat.bumps.size {
+      every j in 0..i { beat.bumps[j].left < beat.bumps[i].left }
+    }
+}
+
+pub spec fn is_touching(offsets: [Int], left: Int) -> Bool {
+  0 <= left < offsets.size - 1 and offsets[left] - offsets[left + 1] == gap
+}
+
+fn swing_all(edit row: [Hammock]) {
+  claim total_energy(row) <= total_energy(old row)
+  claim if (old row).any(hammock => not hammock.is_still()) {
+    total_energy(row) < total_energy(old row)
+  }
+
+  for i in 0..row.size {
+    invariant every j in i..row.size { row[j] == (old row)[j] }
+    invariant total_energy(row) <= total_energy(old row)
+    invariant if any j in 0..i { not (old row)[j].is_still() } {
+      total_energy(row) < total_energy(old row)
+    }
+
+    row[i] = row[i].swung()
+  }
+}
+
+// Stops each hammock where it meets a neighbor. It's always moved back toward its own place of
+// rest, so this can't add energy, as sharing the overlap between two different ropes could.
+fn stop_at_neighbors(edit row: [Hammock]) {
+  claim every i in 1..row.size { row[i - 1].offset - row[i].offset <= gap }
+  claim total_energy(row) <= total_energy(old row)
+
+  for i in 1..row.size {
+    invariant every j in 1..i { row[j].offset >= min(row[j - 1].offset - gap, 0) }
+    invariant total_energy(row) <= total_energy(old row)
+
+    limit = min(row[i - 1].offset - gap, 0)
+    if row[i].offset < limit {
+      proof nearer_is_lower(row[i].rope, limit, row[i].offset)
+      row[i].offset = limit
+    }
+  }
+
+  for i in reverse 1..row.size {
+    invariant every j in 1..row.size { row[j].offset >= min(row[j - 1].offset - gap, 0) }
+    invariant every j in i..row.size { row[j - 1].offset - row[j].offset <= gap }
+    invariant total_energy(row) <= total_energy(old row)
+
+    limit = max(row[i].offset + gap, 0)
+    if row[i - 1].offset > limit {
+      proof nearer_is_lower(row[i - 1].rope, limit, row[i - 1].offset)
+      row[i - 1].offset = limit
+    }
+  }
+}
+
+// Neighbors who touch trade speeds, as equal weights do. That's how a shove travels down the row.
+fn collide(edit row: [Hammock]) -> Beat {
+  proved require every i in 1..row.size { row[i - 1].offset - row[i].offset <= gap }
+  claim is_honest(result)
+  claim result.offsets == row.map(hammock => hammock.offset)
+  claim total_energy(row) == total_energy(old row)
+
+  offsets = row.map(hammock => hammock.offset)
+  var bumps = List<Bump>()
+  for right in 1..row.size {
+    invariant every j in 0..row.size { row[j].offset == offsets[j] }
+    invariant total_energy(row) == total_energy(old row)
+    invariant every bump in bumps { bump.left < right - 1 and is_touching(offsets, bump.left) }
+    invariant every j in 0..right - 1 {
+      if is_touching(offsets, j) {
+        any bump in bumps { bump.left == j }
+      }
+    }
+
+    invariant every i in 0..bumps.size {
+      every j in 0..i { bumps[j].left < bumps[i].left }
+    }
+
+    left = right - 1
+    if offsets[left] - offsets[right] != gap { continue }
+
+    left_speed = row[left].speed
+    right_speed = row[right].speed
+    bumps.push(Bump { left, force: (left_speed - right_speed).abs() })
+    if left_speed > right_speed {
+      row[left].speed = right_speed
+      row[right].speed = left_speed
+    }
+  }
+
+  Beat { offsets, bumps }
+}
+
+// Moves the row on by one beat.
+fn step(edit row: [Hammock]) -> Beat {
+  claim is_honest(result)
+  claim result.offsets == row.map(hammock => hammock.offset)
+  claim if (old row).any(hammock => not hammock.is_still()) {
+    total_energy(row) < total_energy(old row)
+  }
+
+  swing_all(edit row)
+  stop_at_neighbors(edit row)
+  collide(edit row)
+}
+
+// Leaves the row alone until everyone is still.
+fn settle(edit row: [Hammock]) -> List<Beat> {
+  claim terminates
+  claim every hammock in row { hammock.offset == 0 and hammock.speed == 0 }
+  claim every beat in result { is_honest(beat) and beat.offsets.size == row.size }
+  claim if result.last() is some(last) {
+    last.offsets == row.map(hammock => hammock.offset)
+  } else {
+    row == old row
+  }
+
+  var beats = List<Beat>()
+  while row.any(hammock => not hammock.is_still()) {
+    decreases total_energy(row)
+
+    beats.push(step(edit row))
+  }
+
+  beats
+}
+
+// Starts with everyone asleep, gives the hammocks a list of pushes on each beat, and then leaves
+// them alone until they're all still again.
+pub fn play(ropes: [Rope], pushes: [List<Int>]) -> List<Beat> {
+  require pushes.all(push => push.size == ropes.size)
+  claim terminates
+  claim every beat in result { is_honest(beat) and beat.offsets.size == ropes.size }
+  claim result.size >= pushes.size
+  claim if result.last() is some(last) {
+    every offset in last.offsets { offset == 0 }
+  }
+
+  var row = ropes.map(rope => Hammock { rope }), beats = List<Beat>()
+  for push in pushes {
+    for place in 0..row.size { row[place].speed += push[place] }
+    beats.push(step(edit row))
+  }
+
+  beats + settle(edit row)
+}

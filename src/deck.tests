@@ -23,3 +23,39 @@ test "a longer rope never swings more quickly" {
     expect beats_for_five_passes(rope) <= beats_for_five_passes(rope + 1)
   }
 }
+
+// Each bump as its beat and its left hammock.
+fn bumps_of(beats: [Beat]) -> List<(Int, Int)> {
+  var found = List<(Int, Int)>()
+  for at, beat in beats {
+    for bump in beat.bumps { found.push((at, bump.left)) }
+  }
+
+  found
+}
+
+test "a shove at either end travels down the row, one neighbor at a time" {
+  ropes: List<Rope> = [100, 100, 100, 100, 100]
+  from_bow = bumps_of(play(ropes, [[gap, 0, 0, 0, 0]]))
+  expect from_bow.first_items(4).map(bump => bump.1) == [0, 1, 2, 3]
+  from_stern = bumps_of(play(ropes, [[0, 0, 0, 0, -gap]]))
+  expect from_stern.first_items(4).map(bump => bump.1) == [3, 2, 1, 0]
+}
+
+test "equal ropes that are pushed alike swing together, and unequal ones collide" {
+  expect bumps_of(play([100, 100], [[gap, gap]])).is_empty()
+  expect not bumps_of(play([100, 150], [[gap, gap]])).is_empty()
+}
+
+test "a small push wakes nobody else" {
+  beats = play([100, 100], [[gap / 10, 0]])
+  expect beats.any(beat => beat.offsets[0] > gap / 3)
+  expect beats.all(beat => beat.offsets[1] == 0 and beat.bumps.is_empty())
+}
+
+type Push = Int where -10 * gap <= it <= 10 * gap
+
+test "the deck is asleep within ten minutes of any push" (hammocks: List<(Rope, Push)>) {
+  beats = play(hammocks.map(each => each.0), [hammocks.map(each => Int(each.1))])
+  expect beats.size <= 600 * beats_per_second
+}

@@ -51,3 +51,10 @@ proof fn less_sweep_is_less_energy(less: Hammock, more: Hammock) {
 
   claim if not more.is_still() { sweep(more.rope, more.offset, more.speed) > 0 }
 }
+
+proof fn nearer_is_lower(rope: Rope, near: Int, far: Int) {
+  require 0 <= near <= far or far <= near <= 0
+  claim height(rope, near) <= height(rope, far)
+
+  prove near * near <= far * far
+}
