@@ -1,0 +1,162 @@
+// The notation: a passenger list, and the times when the river rocks the boat.
+import ./deck { Rope, beats_per_second, longest_rope, shortest_rope }
+import ./pitch { Key }
+
+pub type Voice = bell | gong | marimba
+
+// `label` is the name, if there is one, and the pitch as it was written.
+pub data Sleeper { label: Text, key: Key, rope: Rope, voice: Voice }
+
+pub type Cause = roll | wake | barge | log
+pub type Heading = to_stern | to_bow
+pub type Strength = Int where 1 <= it <= 5
+
+// A WAV file has room for six hours and twelve minutes, and the deck needs some of that to settle.
+const last_minute = 359
+
+pub data Rocking { beat: Size, cause: Cause, heading: Heading, strength: Strength }
+
+pub data Voyage { title: Text, engine: Key, sleepers: List<Sleeper>, rockings: List<Rocking> }
+
+pub data Mistake { line_number: Int?, message: Text }
+
+Mistake is Shown {
+  fn text(self) -> Text {
+    if @line_number is some(number) { "line {number}: {@message}" } else { @message }
+  }
+}
+
+fn mistake(message: Str) -> Mistake { Mistake { line_number: none, message } }
+
+// The lines that have been read so far.
+type Draft {
+  title: Text? = none,
+  engine: Key? = none,
+  sleepers: List<Sleeper>? = none,
+  rockings: List<Rocking> = [],
+}
+
+pub fn parse(text: Str) -> Voyage {
+  var draft = Draft {}
+  for index, line in text.trim_prefix("\u{feff}").lines() {
+    draft.read(line.cut_text("//").0.replace("\t", " ").trim()) catch e {
+      fail Mistake { line_number: index + 1, message: e.message }
+    }
+  }
+
+  sleepers = draft.sleepers else fail mistake("there's no deck line, such as: deck D3~180 | A3~120")
+  engine = draft.engine else usual_engine(sleepers)
+  Voyage { title: draft.title else "Hammock Music", engine, sleepers, rockings: draft.rockings }
+}
+
+// The lowest sleeper's note, in the octave that starts at A1.
+fn usual_engine(sleepers: [Sleeper]) -> Key {
+  lowest = sleepers.map(sleeper => sleeper.key).min() else panic("a deck has a sleeper")
+  33 + (lowest - 33).floor_mod(12)
+}
+
+fn Draft.read(edit self, line: Str) {
+  if line.is_empty() { return }
+
+  // An SVG file can't hold these.
+  if line.has_controls() or line.contains("\u{fffe}") or line.contains("\u{ffff}") {
+    fail mistake("there's a character here that can't be printed")
+  }
+
+  (word, after) = line.cut(' ')
+  rest = (after else "").trim()
+  match word {
+    "title" => {
+      if @title is not none { fail mistake("there's already a title") }
+      @title = rest
+    }
+    "engine" => {
+      if @engine is not none { fail mistake("there's already an engine") }
+      @engine = parse_key(rest)
+    }
+    "deck" => {
+      if @sleepers is not none {
+        fail mistake("there's already a deck, and it takes one line")
+      }
+
+      @sleepers = rest.split('|').map(entry => parse_sleeper(entry.trim()))
+    }
+    else => {
+      if not word.bytes[0].is_digit() {
+        fail mistake("expected title, engine, deck or a time such as 0:30, but found '{word}'")
+      }
+
+      if @sleepers is none { fail mistake("hang the deck before the river rocks it") }
+      @rockings.push(parse_rocking(line))
+    }
+  }
+}
+
+fn parse_key(name: Str) -> Key {
+  pitch.parse(name)
+    else fail mistake("'{name}' isn't a pitch from A0 to C8, such as D3, F#4 or Bb2")
+}
+
+// Reads "Dona Iara D3~180 gong". The name and the voice may be left out.
+fn parse_sleeper(entry: Str) -> Sleeper {
+  (before, some(after)) = entry.cut('~')
+    else fail mistake("expected a sleeper such as 'Iara D3~180', but found '{entry}'")
+
+  if after.has('~') { fail mistake("put a | between the sleepers in '{entry}'") }
+  key = parse_key(before.words().last() else "")
+  (length, voice_name) = after.trim().cut(' ')
+  rope = parse_rope(length)
+    else fail mistake("'{length}' isn't a rope of {shortest_rope} to {longest_rope} centimeters")
+
+  name = (voice_name else "bell").trim()
+  voice = Voice.from_name(name) else fail mistake("'{name}' isn't bell, gong or marimba")
+  Sleeper { label: before.trim(), key, rope, voice }
+}
+
+fn parse_rope(length: Str) -> Rope? { Rope.of(try length.parse_digits(10)) }
+
+// Reads "1:05 barge >>>".
+fn parse_rocking(line: Str) -> Rocking {
+  [time, name, arrows] = line.words().list()
+    else fail mistake("expected a time, a cause and arrows, such as: 0:30 barge >>>")
+
+  beat = parse_time(time)
+    else fail mistake("'{time}' isn't a time under six hours, such as 0:30, 1:05.5 or 90:00")
+
+  cause = Cause.from_name(name) else fail mistake("'{name}' isn't roll, wake, barge or log")
+  heading: Heading = if arrows.starts_with(">") { :to_stern } else { :to_bow }
+  if Strength.of(arrows.size) is some(strength) and arrows == arrows_for(heading, strength) {
+    return Rocking { beat, cause, heading, strength }
+  }
+
+  fail mistake("'{arrows}' isn't one to five arrows that point the same way, such as >> or <<<")
+}
+
+pub fn arrows_for(heading: Heading, strength: Strength) -> Text {
+  match heading {
+    :to_stern => ">".repeat(strength)
+    :to_bow => "<".repeat(strength)
+  }
+}
+
+// Reads minutes and seconds, with up to three decimal places, as the nearest beat.
+fn parse_time(time: Str) -> Size? {
+  (minutes_text, some(rest)) = time.cut(':') else return none
+  (seconds_text, fraction) = rest.cut('.')
+  places = fraction else "0"
+  if seconds_text.size != 2 or not (1 <= places.size <= 3) { return none }
+
+  minutes = try minutes_text.parse_digits(10)
+  seconds = try seconds_text.parse_digits(10)
+  thousandths = try places.pad_end(3, '0').parse_digits(10)
+  if minutes > last_minute or seconds > 59 { return none }
+  milliseconds = 60_000 * Int(minutes) + 1000 * Int(seconds) + Int(thousandths)
+  (milliseconds * beats_per_second + 500) / 1000
+}
+
+// The time when a beat starts, as it's written in a voyage.
+pub fn format_time(beat: Size) -> Text {
+  seconds = beat / beats_per_second
+  thousandths = beat % beats_per_second * 1000 / beats_per_second
+  "{seconds / 60}:{(seconds % 60).zero_pad(2)}.{thousandths.zero_pad(3)}"
+}

@@ -1,0 +1,87 @@
+const example = """
+  // A short trip.
+  title Night boat #3
+  engine\tG1
+
+  deck Dona Iara D3~180 gong | F#4~90|Zé Bb4~10  marimba  // from the bow
+  1:05.5 barge >>>
+  0:02   log   <
+  """
+
+test "every part of the notation is read" {
+  expect parse(example) == Voyage {
+    title: "Night boat #3",
+    engine: 31,
+    sleepers: [
+      Sleeper { label: "Dona Iara D3", key: 50, rope: 180, voice: :gong },
+      Sleeper { label: "F#4", key: 66, rope: 90, voice: :bell },
+      Sleeper { label: "Zé Bb4", key: 70, rope: 10, voice: :marimba },
+    ],
+    rockings: [
+      Rocking { beat: 524, cause: :barge, heading: :to_stern, strength: 3 },
+      Rocking { beat: 16, cause: :log, heading: :to_bow, strength: 1 },
+    ],
+  }
+}
+
+test "a file from Windows reads the same" {
+  expect parse("\u{feff}" + example.replace("\n", "\r\n")) == parse(example)
+}
+
+test "the engine takes the lowest sleeper's note unless it's given one" {
+  expect parse("deck A4~100 | D3~100").engine == 38
+  expect parse("deck A0~100").engine == 33
+}
+
+fn complaint(text: Str) -> Text {
+  _ = parse(text) catch e { return "{e}" }
+  "no mistake"
+}
+
+test "a mistake is reported with its line" {
+  (text, start) = each(
+    ("", "there's no deck line"),
+    ("\ndeck", "line 2: expected a sleeper"),
+    ("deck D3~100 |", "line 1: expected a sleeper"),
+    ("deck D3~100 A3~100", "line 1: put a | between"),
+    ("deck H3~100", "line 1: 'H3' isn't a pitch"),
+    ("deck ~100", "line 1: '' isn't a pitch"),
+    ("deck D3~9", "line 1: '9' isn't a rope"),
+    ("deck D3~1001", "line 1: '1001' isn't a rope"),
+    ("deck D3~99999999999999999999", "line 1: '99999999999999999999' isn't a rope"),
+    ("deck D3~100 harp", "line 1: 'harp' isn't bell"),
+    ("deck D3~100\ndeck D3~100", "line 2: there's already a deck"),
+    ("title a\ntitle b", "line 2: there's already a title"),
+    ("title a\u{1}", "line 1: there's a character"),
+    ("title a\u{ffff}", "line 1: there's a character"),
+    ("engine D2\nengine D2", "line 2: there's already an engine"),
+    ("engine loud", "line 1: 'loud' isn't a pitch"),
+    ("hammock D3~100", "line 1: expected title"),
+    ("0:01 roll >\ndeck D3~100", "line 1: hang the deck"),
+    ("deck D3~100\n0:01 roll", "line 2: expected a time, a cause"),
+    ("deck D3~100\n5 roll >", "line 2: '5' isn't a time"),
+    ("deck D3~100\n0:01 storm >", "line 2: 'storm' isn't roll"),
+    ("deck D3~100\n0:01 roll ><", "line 2: '><' isn't one to five"),
+    ("deck D3~100\n0:01 roll <<<<<<", "line 2: '<<<<<<' isn't one to five"),
+    ("deck D3~100\n0:01 roll 3", "line 2: '3' isn't one to five"),
+  )
+
+  expect complaint(text).first_bytes(start.size) == start
+}
+
+test "a time goes to the nearest beat" {
+  expect ["0:00", "0:00.06", "0:00.07", "0:00.999", "359:59"].filter_map(time => parse_time(time))
+    == [0, 0, 1, 8, 172_792]
+  expect parse_time(each("0:5", "0:60", "360:00", "0:00.", "0:00.1234", "0:-1", "1:00:00")) is none
+}
+
+test "a time that's printed reads back" (beat: u16) {
+  expect parse_time(format_time(beat)) == Int(beat)
+}
+
+test "a damaged voyage is read or refused, and never panics" (position: u16, new_byte: u8?) {
+  var bytes = copy example.bytes
+  index = Int(position) % bytes.size
+  if new_byte is some(byte) { bytes[index] = byte } else { bytes.truncate(index) }
+  _ = complaint(bytes.utf8_lossy())
+}
