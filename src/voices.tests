@@ -1,0 +1,55 @@
+import ./pitch
+
+fn next_samples(edit chime: Chime, count: Size) -> List<F64> {
+  var samples = List.filled(count, 0.0)
+  chime.ring(edit samples)
+  samples
+}
+
+// The amplitude of one frequency in the samples.
+pub fn level_at(samples: [F64], hertz: F64) -> F64 {
+  var x = 0.0, y = 0.0
+  for at, sample in samples {
+    angle = tau * hertz * F64(at) / F64(sample_rate)
+    x += sample * angle.cos()
+    y += sample * angle.sin()
+  }
+
+  2.0 * (x * x + y * y).sqrt() / F64(samples.size)
+}
+
+test "each voice is loudest at its own pitch" {
+  key: Key = each(45, 69, 96)
+  var chime = Chime(each(Voice.all), key)
+  chime.strike(1.0)
+  samples = next_samples(edit chime, 12_000)
+  own = level_at(samples, pitch.hertz(key))
+  expect own > 0.4
+  for other in key - 12..=key + 12 {
+    if other != key { expect level_at(samples, pitch.hertz(other)) < own }
+  }
+}
+
+test "a chime is silent until it's struck, and again in the end" {
+  var chime = Chime(each(Voice.all), each(21, 108))
+  expect chime.is_silent()
+  chime.strike(1.0)
+  expect not chime.is_silent()
+  for _ in 0..130 { _ = next_samples(edit chime, sample_rate) }
+  expect chime.is_silent()
+}
+
+test "striking a ringing chime never makes it quieter" (delay: u8) {
+  var once = Chime(:bell, 69)
+  once.strike(1.0)
+  _ = next_samples(edit once, 6000 + Int(delay))
+  var twice = copy once
+  twice.strike(0.4)
+  expect level_at(next_samples(edit twice, 2400), 440.0)
+    > level_at(next_samples(edit once, 2400), 440.0)
+}
+
+test "the engine drones on its note" {
+  samples = List.filled_by(sample_rate, at => drone(55.0, F64(at) / F64(sample_rate)))
+  expect level_at(samples, 55.0) > 0.8 and level_at(samples, 62.0) < 0.05
+}
