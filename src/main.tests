@@ -1,7 +1,8 @@
 // These tests run the real main on a simulated machine.
-import server/scenarios { CommandResult, run_command }
+import server/scenarios { CommandResult, read_file, read_file_bytes, run_command }
 
 const trio = "deck Ana C4~100 | Bia E4~100 | G4~100\n0:01 log >>\n"
+const calm = "deck C4~100\n"
 const bad = "deck C4~100\n0:01 storm >\n"
 
 const trio_bumps = """
@@ -15,7 +16,12 @@ const trio_bumps = """
   """
 
 fn with_tool(scene: fn()) {
-  scenarios.run(main, autostart: false, files: [("trio", trio), ("bad", bad)], scene)
+  scenarios.run(
+    main,
+    autostart: false,
+    files: [("trio", trio), ("bad", bad), ("calm", calm)],
+    scene,
+  )
 }
 
 test "it lists the bumps" with scenarios {
@@ -34,5 +40,16 @@ test "each kind of mistake has its message and exit code" with scenarios {
     expect run_command("x")
       == CommandResult { exit_code: 2, stderr: "hammock: \"x\": no such file or folder\n" }
     expect run_command("").exit_code == 2
+  })
+}
+
+test "it saves the sound, but never over the voyage" with scenarios {
+  with_tool(() => {
+    expect run_command("calm --wav a.wav") == CommandResult {}
+    expect read_file_bytes("a.wav") is some(bytes) and bytes.size == 44 + 4 * 48_000 * 4
+    expect run_command("calm --wav ./calm")
+      == CommandResult { exit_code: 2, stderr: "hammock: that would write over the voyage\n" }
+    expect read_file("calm") == calm
+    expect run_command("calm --wav nowhere/a.wav").exit_code == 3
   })
 }

@@ -1,21 +1,10 @@
+import ./listening { level_at }
 import ./pitch
 
 fn next_samples(edit chime: Chime, count: Size) -> List<F64> {
   var samples = List.filled(count, 0.0)
   chime.ring(edit samples)
   samples
-}
-
-// The amplitude of one frequency in the samples.
-pub fn level_at(samples: [F64], hertz: F64) -> F64 {
-  var x = 0.0, y = 0.0
-  for at, sample in samples {
-    angle = tau * hertz * F64(at) / F64(sample_rate)
-    x += sample * angle.cos()
-    y += sample * angle.sin()
-  }
-
-  2.0 * (x * x + y * y).sqrt() / F64(samples.size)
 }
 
 test "each voice is loudest at its own pitch" {

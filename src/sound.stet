@@ -1,0 +1,120 @@
+// Mixes the bumps and the engine into a WAV file.
+import math { pi }
+import ./deck { Beat }
+import ./river
+import ./voices { Chime, sample_rate }
+import ./pitch
+import ./voyage { Voyage }
+
+const samples_per_beat = sample_rate / deck.beats_per_second
+const bytes_per_sample = 4  // Two channels of 16 bits.
+const engine_level = 0.085
+const engine_start_seconds = 2.0
+
+// The faintest touch still rings at a third of the hardest, so that every bump can be heard.
+fn loudness(force: Int) -> F64 { 1.0 - 0.65 * (-F64(force) / (0.3 * F64(deck.gap))).exp() }
+
+data Stereo { left: F64, right: F64 }
+
+// The bow is on the listener's left.
+fn pan(place: Int, sleeper_count: Int) -> Stereo {
+  angle = pi / 2.0 * (0.12 + 0.76 * (F64(place) + 0.5) / F64(sleeper_count))
+  Stereo { left: angle.cos(), right: angle.sin() }
+}
+
+// Passes each beat's samples to `hear`, in order. A bump starts on the first sample of its beat.
+fn mix<E>(trip: Voyage, beats: [Beat], hear: fn([Stereo]) fails E) {
+  engine_hertz = pitch.hertz(trip.engine)
+  closing_samples = river.closing_beats * samples_per_beat
+  var chimes = trip.sleepers.map(sleeper => Chime(sleeper.voice, sleeper.key))
+  var solo = List.filled(samples_per_beat, 0.0)
+  var block = List.filled(samples_per_beat, Stereo { left: 0.0, right: 0.0 })
+  for at, beat in beats {
+    for bump in beat.bumps {
+      chimes[bump.left].strike(loudness(bump.force))
+      chimes[bump.left + 1].strike(loudness(bump.force))
+    }
+
+    for i, edit sample in block {
+      time = F64(at * samples_per_beat + i) / F64(sample_rate)
+      hum = engine_level * min(time / engine_start_seconds, 1.0) * voices.drone(engine_hertz, time)
+      sample = Stereo { left: hum, right: hum }
+    }
+
+    for place, edit chime in chimes {
+      if chime.is_silent() { continue }
+      chime.ring(edit solo)
+      share = pan(place, trip.sleepers.size)
+      for i, edit sample in block {
+        sample.left += share.left * solo[i]
+        sample.right += share.right * solo[i]
+      }
+    }
+
+    for i, edit sample in block {
+      samples_left = (beats.size - at) * samples_per_beat - i - 1
+      fade = min(F64(samples_left) / F64(closing_samples), 1.0)
+      sample = Stereo { left: fade * sample.left, right: fade * sample.right }
+    }
+
+    hear(block)
+  }
+}
+
+// One gain for the whole piece, which puts its peak just under full scale. A piece with little but
+// the engine in it stays quiet.
+fn gain(trip: Voyage, beats: [Beat]) -> F64 {
+  var peak = 1.5
+  mix(trip, beats, block => {
+    for sample in block { peak = max(peak, max(sample.left.abs(), sample.right.abs())) }
+  })
+
+  30_000.0 / peak
+}
+
+pub data TooLong {}
+
+TooLong is Shown {
+  fn text(self) -> LogLine {
+    "the piece lasts too long for a WAV file, which holds about six hours"
+  }
+}
+
+fn header(beat_count: Size) -> List<u8> {
+  data_size = beat_count * samples_per_beat * bytes_per_sample
+  riff_size = u32.of(36 + data_size) else fail TooLong {}
+
+  var bytes = copy "RIFF".bytes
+  bytes.put_le32(riff_size)
+  bytes.extend("WAVEfmt ")
+  bytes.put_le32(16)  // The size of the format's fields.
+  bytes.put_le16(1)   // PCM.
+  bytes.put_le16(2)   // Channels.
+  bytes.put_le32(sample_rate)
+  bytes.put_le32(sample_rate * bytes_per_sample)
+  bytes.put_le16(bytes_per_sample)
+  bytes.put_le16(16)  // Bits in each channel's sample.
+  bytes.extend("data")
+  bytes.put_le32(u32(data_size))
+  bytes
+}
+
+fn to_pcm(level: F64) -> u16 {
+  u16.wrap(level.round().to_int(-32_768, 32_767) else panic("the gain leaves room for the peak"))
+}
+
+// The piece is mixed twice, once for its peak, so that hours of sound needn't be held in memory.
+pub fn write_wav<E>(trip: Voyage, beats: [Beat], add: fn([u8]) fails E) {
+  add(header(beats.size))
+  scale = gain(trip, beats)
+  var bytes = List<u8>()
+  mix(trip, beats, block => {
+    bytes.clear()
+    for sample in block {
+      bytes.put_le16(to_pcm(scale * sample.left))
+      bytes.put_le16(to_pcm(scale * sample.right))
+    }
+
+    add(bytes)
+  })
+}
