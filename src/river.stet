@@ -70,6 +70,10 @@ fn all_pushes(rockings: [Rocking], sleeper_count: Size) -> List<List<Int>> {
 
 // Every beat of the piece. Both the sound and the score are made from this.
 pub fn sail(trip: Voyage) -> List<Beat> {
+  claim every beat in result {
+    deck.is_honest(beat) and beat.offsets.size == trip.sleepers.size
+  }
+
   ropes = trip.sleepers.map(sleeper => sleeper.rope)
   var beats = deck.play(ropes, all_pushes(trip.rockings, ropes.size))
   beats.grow_by(closing_beats, Beat { offsets: List.filled(ropes.size, 0), bumps: [] })
