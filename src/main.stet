@@ -1,8 +1,9 @@
-// hammock VOYAGE [--wav FILE]
+// hammock VOYAGE [--wav FILE] [--svg FILE]
 import cli
 import io
 import system
 import ./deck { Beat }
+import ./mosaic
 import ./river
 import ./sound
 import ./voyage { Voyage }
@@ -11,33 +12,53 @@ import ./voyage { Voyage }
 data Options {
   voyage: cli.File,
   wav: cli.File?,  // save the sound here
+  svg: cli.File?,  // save the score here
 }
 
-Options is cli.Cli { voyage as "VOYAGE", wav as "--wav FILE" }
+Options is cli.Cli { voyage as "VOYAGE", wav as "--wav FILE", svg as "--svg FILE" }
 
 fn print_bumps(trip: Voyage, beats: [Beat]) {
   io.with_stdout(add => {
     for at, beat in beats {
-      for bump in beat.bumps {
-        left = trip.sleepers[bump.left].label
-        right = trip.sleepers[bump.left + 1].label
-        add("{voyage.format_time(at)}  {left} | {right}\n")
-      }
+      for bump in beat.bumps { add("{river.describe(trip, at, bump)}\n") }
     }
   })
 }
 
-fn write_outputs(options: Options, trip: Voyage) {
-  beats = river.sail(trip)
-  if options.wav is some(file) {
-    io.save_or_print(file.path(), add => sound.write_wav(trip, beats, add))
-  } else {
-    print_bumps(trip, beats)
+type Clash = over_voyage | one_file_for_both
+
+Clash is Shown {
+  fn text(self) -> LogLine {
+    match self {
+      :over_voyage => "that would write over the voyage"
+      :one_file_for_both => "the sound and the score need a file each"
+    }
   }
 }
 
-fn would_overwrite_voyage(options: Options) -> Bool {
-  options.wav is some(file) and io.is_same_file(file.path(), options.voyage.path())
+fn is_same(first: cli.File?, second: cli.File?) -> Bool {
+  first is some(a) and second is some(b) and io.is_same_file(a.path(), b.path())
+}
+
+fn write_outputs(options: Options, trip: Voyage) {
+  if is_same(options.wav, options.voyage) or is_same(options.svg, options.voyage) {
+    fail Clash.over_voyage
+  }
+
+  if is_same(options.wav, options.svg) { fail Clash.one_file_for_both }
+
+  beats = river.sail(trip)
+  if options.wav is some(file) {
+    io.save_or_print(file.path(), add => sound.write_wav(trip, beats, add))
+  }
+
+  if options.svg is some(file) {
+    // Two names for a new file only turn out to be the same once it exists.
+    if is_same(options.wav, file) { fail Clash.one_file_for_both }
+    io.save_or_print(file.path(), add => mosaic.write_svg(trip, beats, add))
+  }
+
+  if options.wav is none and options.svg is none { print_bumps(trip, beats) }
 }
 
 fn report(exit_code: u8, message: Str) -> u8 {
@@ -48,9 +69,9 @@ fn main() -> u8 {
   options = cli.read<Options>("hammock") catch e { return cli.report(e) }
   text = io.read_text(options.voyage.path()) catch e { return report(2, "{e}") }
   trip = voyage.parse(text) catch e { return report(1, "{e}") }
-  is_clash = would_overwrite_voyage(options) catch e { return report(3, "{e}") }
-  if is_clash { return report(2, "that would write over the voyage") }
+  write_outputs(options, trip) catch e {
+    return report(if e is Clash(_) { 2 } else { 3 }, "{e}")
+  }
 
-  write_outputs(options, trip) catch e { return report(3, "{e}") }
   0
 }

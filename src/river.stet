@@ -1,6 +1,6 @@
 // How each thing on the river pushes the hammocks.
 import math { pi, tau }
-import ./deck { Beat }
+import ./deck { Beat, Bump }
 import ./voyage { Cause, Rocking, Voyage }
 
 // The boat can only heel so hard, however many things rock it at once.
@@ -78,4 +78,11 @@ pub fn sail(trip: Voyage) -> List<Beat> {
   var beats = deck.play(ropes, all_pushes(trip.rockings, ropes.size))
   beats.grow_by(closing_beats, Beat { offsets: List.filled(ropes.size, 0), bumps: [] })
   beats
+}
+
+// When a bump happens, and who it's between.
+pub fn describe(trip: Voyage, beat: Size, bump: Bump) -> Text {
+  left = trip.sleepers[bump.left].label
+  right = trip.sleepers[bump.left + 1].label
+  "{voyage.format_time(beat)}  {left} | {right}"
 }

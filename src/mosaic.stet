@@ -1,0 +1,174 @@
+// Draws the score as SVG. Time runs to the right, one column of tiles to a beat, in panels that are
+// read from the top like the lines of a page.
+import markup
+import random
+import ./deck { Beat, beats_per_second }
+import ./layout { ribbon_width, ribbon_y }
+import ./river
+import ./voyage { Voyage }
+import ./water
+
+const column_width = 12
+const beats_per_panel = 30 * beats_per_second
+const panel_width = beats_per_panel * column_width
+
+const left_margin = 110
+const right_margin = 220  // A mark at the very end of a panel is written here.
+const heading_height = 250
+const shore = 40           // The water beyond the widest swing.
+const panel_spacing = 130  // Room for the river's marks below one panel, and the next one's clock.
+
+// Each ribbon's hue, saturation and lightness. None can be taken for gold.
+const ribbon_colors = [
+  (4, 68, 50),
+  (186, 72, 40),
+  (30, 25, 92),
+  (218, 66, 54),
+  (336, 58, 62),
+  (148, 52, 40),
+  (274, 42, 60),
+]
+
+fn ribbon_color(place: Int, lighter: Int) -> Text {
+  (hue, saturation, lightness) = ribbon_colors[place % ribbon_colors.size]
+  "hsl({hue},{saturation}%,{lightness + lighter}%)"
+}
+
+// What all panels have in common. `top` is the y of a panel's upper edge, as `ribbon_y` measures
+// it.
+data Frame { left: Int, top: Int, height: Int }
+
+fn frame_for(trip: Voyage, beats: [Beat]) -> Frame {
+  last = trip.sleepers.size - 1
+  highest = beats.map(beat => ribbon_y(0, beat.offsets[0])).min() else 0
+  lowest = beats.map(beat => ribbon_y(last, beat.offsets[last])).max() else 0
+  longest_label = trip.sleepers.map(sleeper => sleeper.label.char_count()).max() else 0
+  Frame {
+    left: left_margin + 17 * longest_label,
+    top: highest - shore,
+    height: lowest - highest + 2 * shore,
+  }
+}
+
+fn text(class: Str, x: Int, y: Int, words: Str) -> Text {
+  element: Html = "<text class='{class}' x='{x}' y='{y}'>{words}</text>\n"
+  element.xml()
+}
+
+fn opening(trip: Voyage, beats: [Beat], frame: Frame) -> Text {
+  width = frame.left + max(panel_width, 46 * trip.title.char_count()) + right_margin
+  height = heading_height + beats.size.ceil_div(beats_per_panel) * (frame.height + panel_spacing)
+  sleepers = trip.sleepers.size.with_noun("sleeper", "sleepers")
+  bumps = beats.sum(beat => beat.bumps.size).with_noun("bump", "bumps")
+  summary = "{sleepers} · {bumps} · {clock(beats.size)} · a gold tile at every touch"
+  """
+    <svg xmlns='http://www.w3.org/2000/svg' viewBox='0 0 {width} {height}'>
+    <style>
+    text \{ font: 28px Georgia, 'DejaVu Serif', serif; fill: #c4b393 }
+    .title \{ font-size: 76px; fill: #eadfc6 }
+    .name \{ text-anchor: end; fill: #eadfc6 }
+    .river \{ font-style: italic }
+    .ribbon \{ stroke: #0b0b0d; stroke-width: 1.6; stroke-linejoin: round }
+    .gold \{ fill: url(#leaf); stroke: #2e1c00; stroke-width: 1.6 }
+    </style>
+    <defs>
+    <linearGradient id='leaf' x2='1' y2='1'>
+    <stop stop-color='#fff6b0'/>
+    <stop offset='.45' stop-color='#ffcf24'/>
+    <stop offset='1' stop-color='#f09c00'/>
+    </linearGradient>
+    <radialGradient id='glow'>
+    <stop offset='.25' stop-color='#ffc400' stop-opacity='.7'/>
+    <stop offset='1' stop-color='#ffb000' stop-opacity='0'/>
+    </radialGradient>
+    {water.definitions(panel_width, frame.height)}</defs>
+    <rect width='{width}' height='{height}' fill='#0b0b0d'/>
+    {text("title", frame.left, 120, trip.title)}{text("summary", frame.left, 172, summary)}
+    """
+}
+
+fn clock(beat: Size) -> Text { voyage.format_time(beat).cut('.').0 }
+
+// A tile's upper and lower edges run from halfway to the beat before, to halfway to the beat after.
+fn ribbon(beats: [Beat], first: Size, end: Size, place: Size) -> Text {
+  var rng = random.new(u64(first + place)), svg = "<g class='ribbon'>"
+  for at in first..end {
+    before = ribbon_y(place, beats[max(at - 1, 0)].offsets[place])
+    now = ribbon_y(place, beats[at].offsets[place])
+    after = ribbon_y(place, beats[min(at + 1, beats.size - 1)].offsets[place])
+    start = F64(before + now - ribbon_width) / 2.0
+    rise = F64(after - before) / 2.0
+    x = (at - first) * column_width
+    outline = "M{x} {start}l{column_width} {rise}v{ribbon_width}l-{column_width} {-rise}z"
+    svg.add("<path fill='{ribbon_color(place, rng.between(-6, 6))}' d='{outline}'/>")
+  }
+
+  svg + "</g>\n"
+}
+
+// A gold tile fills its beat's column, so its left edge is the moment when the bump sounds.
+fn gold(trip: Voyage, beats: [Beat], first: Size, end: Size) -> Text {
+  proved require every beat in beats { deck.is_honest(beat) }
+
+  var glows = "", tiles = ""
+  for at in first..end {
+    x = (at - first) * column_width
+    for i, y in layout.gold_ys(beats[at]) {
+      glows.add("<circle cx='{x + column_width / 2}' cy='{y}' r='26' fill='url(#glow)'/>")
+      tip: Html = "<title>{river.describe(trip, at, beats[at].bumps[i])}</title>"
+      tiles.add("<rect class='gold' x='{x}' y='{y - ribbon_width / 2}' ")
+      tiles.add("width='{column_width}' height='{ribbon_width}'>{tip.xml()}</rect>\n")
+    }
+  }
+
+  "{glows}\n{tiles}"
+}
+
+// The names to the left of a panel, the clock above it, and what the river does below it.
+fn captions(trip: Voyage, frame: Frame, first: Size, end: Size) -> Text {
+  var svg = ""
+  for place, sleeper in trip.sleepers {
+    y = ribbon_y(place, 0) - frame.top
+    svg.add(text("name", -38, y + 9, sleeper.label))
+    svg.add("<path d='M-28 {y - 8}h16v16h-16z' fill='{ribbon_color(place, 0)}'/>")
+  }
+
+  for at in first..end by 5 * beats_per_second {
+    x = (at - first) * column_width
+    svg.add("<path d='M{x} -4v-30' stroke='#c4b393' stroke-width='2'/>")
+    svg.add(text("clock", x + 10, -13, clock(at)))
+  }
+
+  // The marks take turns on two lines, so that two which are close in time can both be read.
+  rockings = trip.rockings.filter(rocking => first <= rocking.beat < end)
+  for i, rocking in rockings.sorted_by(rocking => rocking.beat) {
+    x = (rocking.beat - first) * column_width
+    drop = 36 + 32 * (i % 2)
+    arrows = voyage.arrows_for(rocking.heading, rocking.strength)
+    svg.add("<path d='M{x} {frame.height + 4}v{drop}' stroke='#c4b393' stroke-width='2'/>")
+    svg.add(text("river", x + 10, frame.height + drop, "{rocking.cause.name} {arrows}"))
+  }
+
+  svg
+}
+
+pub fn write_svg<E>(trip: Voyage, beats: [Beat], add: fn([u8]) fails E) {
+  proved require every beat in beats { deck.is_honest(beat) }
+
+  frame = frame_for(trip, beats)
+  add(opening(trip, beats, frame))
+  for panel in 0..beats.size.ceil_div(beats_per_panel) {
+    first = panel * beats_per_panel
+    end = min(first + beats_per_panel, beats.size)
+    y = heading_height + panel * (frame.height + panel_spacing)
+    add("<g class='panel' transform='translate({frame.left} {y})'>\n")
+    add(captions(trip, frame, first, end))
+    add("<svg width='{panel_width}' height='{frame.height}'><use href='#water'/></svg>\n")
+    add("<g transform='translate(0 {-frame.top})'>\n")
+    for place in 0..trip.sleepers.size { add(ribbon(beats, first, end, place)) }
+    add(gold(trip, beats, first, end))
+    add("</g></g>\n")
+  }
+
+  add("</svg>\n")
+}

@@ -1,0 +1,72 @@
+import ./deck { Rope }
+import ./voyage { Cause, Strength }
+
+fn draw(trip: Voyage) -> Text {
+  var bytes = List<u8>()
+  write_svg(trip, river.sail(trip), piece => bytes.extend(piece))
+  bytes.into_text() else panic("an SVG file is text")
+}
+
+fn attribute(element: Str, name: Str) -> Int {
+  (element.cut_text(" {name}='").1 else "").cut('\'').0.to_int() else panic("it has no {name}")
+}
+
+// Each gold tile's beat and upper edge, read back from the file as 240 columns of 12 to a panel.
+fn gold_in(svg: Str) -> List<(Int, Int)> {
+  var found = List<(Int, Int)>()
+  for index, panel in svg.split_text("<g class='panel'")[1..] {
+    for tile in panel.split_text("<rect class='gold'")[1..] {
+      x = attribute(tile, "x")
+      expect x % 12 == 0 and 0 <= x < 240 * 12
+      found.push((240 * index + x / 12, attribute(tile, "y")))
+    }
+  }
+
+  found
+}
+
+type Second = Int where 0 <= it < 60
+
+test "the gold tiles are the bumps, each in its own beat and between its own two ribbons" (
+  ropes: [Rope; 4],
+  second: Second,
+  cause: Cause,
+  strength: Strength,
+) {
+  row = ropes.map(rope => "C4~{rope}").join("|")
+  trip = voyage.parse("deck {row}\n0:{second.zero_pad(2)} {cause.name} {">".repeat(strength)}")
+  var expected = List<(Int, Int)>()
+  for at, beat in river.sail(trip) {
+    for left in 0..3 {
+      if beat.offsets[left] - beat.offsets[left + 1] == deck.gap {
+        expected.push((at, ribbon_y(left, beat.offsets[left])))
+      }
+    }
+  }
+
+  expect gold_in(draw(trip)) == expected
+}
+
+test "the widest swing stays inside its panel" {
+  trip = voyage.parse("deck C4~1000 | D4~10 | E4~300\n0:00 roll >>>>>\n0:09 log <<<<<")
+  beats = river.sail(trip)
+  frame = frame_for(trip, beats)
+  for beat in beats {
+    for place, offset in beat.offsets {
+      expect ribbon_width <= ribbon_y(place, offset) - frame.top <= frame.height - ribbon_width
+    }
+  }
+}
+
+test "each sleeper has a tile for every beat, on water of both colors" {
+  svg = draw(voyage.parse("deck C4~100 | D4~100"))
+  expect svg.count("<path fill='hsl(") == 2 * river.closing_beats
+  expect svg.contains("<use href='#black") and svg.contains("<use href='#sand")
+  expect gold_in(svg).is_empty()
+}
+
+test "names and titles can't become markup" {
+  svg = draw(voyage.parse("title <b>&\ndeck <i> C4~100 | D4~100\n0:00 log <<"))
+  expect svg.contains("&lt;b&gt;&amp;") and svg.contains("log &lt;&lt;")
+  expect not svg.contains("<b>") and not svg.contains("<i>")
+}
