@@ -19,6 +19,12 @@ const air_divisor = 600
 const offset_friction = 150
 const speed_friction = 25
 
+// The hooks' friction is multiplied by this. It grows while nothing pushes and nobody bumps, or a
+// piece would end with a long minute of swaying that's too gentle to make a sound.
+type Drowsiness = Int where it >= 1
+
+fn drowsiness_after(quiet_beats: Size) -> Drowsiness { 1 + quiet_beats / (4 * beats_per_second) }
+
 // The offset is how far it hangs from its place of rest, and the speed is in offset per beat. Both
 // are positive toward the stern, which is the end of the row.
 pub data Hammock { rope: Rope, offset: Int = 0, speed: Int = 0 }
@@ -48,7 +54,7 @@ fn fade(amount: Int, friction: Int) -> Int {
 
 // One beat of a free swing. This is the midpoint rule for a pendulum, which adds no energy of its
 // own. A rope of one meter takes about four seconds, which is half the speed of life.
-fn Hammock.swung(self) -> Hammock {
+fn Hammock.swung(self, drowsiness: Drowsiness) -> Hammock {
   claim result.rope == @rope
   claim if @is_still() { result.is_still() } else { energy(result) < energy(self) }
 
@@ -56,8 +62,8 @@ fn Hammock.swung(self) -> Hammock {
   speed = ((@rope - 1) * @speed - 4 * @offset) / (@rope + 1)
   next = Hammock {
     rope: @rope,
-    offset: fade(offset, offset_friction),
-    speed: fade(speed, speed_friction),
+    offset: fade(offset, drowsiness * offset_friction),
+    speed: fade(speed, drowsiness * speed_friction),
   }
 
   proof midpoint_adds_nothing(@rope, @offset, @speed, offset, speed)
@@ -102,7 +108,7 @@ pub spec fn is_touching(offsets: [Int], left: Int) -> Bool {
   0 <= left < offsets.size - 1 and offsets[left] - offsets[left + 1] == gap
 }
 
-fn swing_all(edit row: [Hammock]) {
+fn swing_all(edit row: [Hammock], drowsiness: Drowsiness) {
   claim total_energy(row) <= total_energy(old row)
   claim if (old row).any(hammock => not hammock.is_still()) {
     total_energy(row) < total_energy(old row)
@@ -115,7 +121,7 @@ fn swing_all(edit row: [Hammock]) {
       total_energy(row) < total_energy(old row)
     }
 
-    row[i] = row[i].swung()
+    row[i] = row[i].swung(drowsiness)
   }
 }
 
@@ -188,20 +194,22 @@ fn collide(edit row: [Hammock]) -> Beat {
 }
 
 // Moves the row on by one beat.
-fn step(edit row: [Hammock]) -> Beat {
+fn step(edit row: [Hammock], edit quiet_beats: Size) -> Beat {
   claim is_honest(result)
   claim result.offsets == row.map(hammock => hammock.offset)
   claim if (old row).any(hammock => not hammock.is_still()) {
     total_energy(row) < total_energy(old row)
   }
 
-  swing_all(edit row)
+  swing_all(edit row, drowsiness_after(quiet_beats))
   stop_at_neighbors(edit row)
-  collide(edit row)
+  beat = collide(edit row)
+  quiet_beats = if beat.bumps.is_empty() { quiet_beats + 1 } else { 0 }
+  beat
 }
 
 // Leaves the row alone until everyone is still.
-fn settle(edit row: [Hammock]) -> List<Beat> {
+fn settle(edit row: [Hammock], edit quiet_beats: Size) -> List<Beat> {
   claim terminates
   claim every hammock in row { hammock.offset == 0 and hammock.speed == 0 }
   claim every beat in result { is_honest(beat) and beat.offsets.size == row.size }
@@ -215,7 +223,7 @@ fn settle(edit row: [Hammock]) -> List<Beat> {
   while row.any(hammock => not hammock.is_still()) {
     decreases total_energy(row)
 
-    beats.push(step(edit row))
+    beats.push(step(edit row, edit quiet_beats))
   }
 
   beats
@@ -232,11 +240,12 @@ pub fn play(ropes: [Rope], pushes: [List<Int>]) -> List<Beat> {
     every offset in last.offsets { offset == 0 }
   }
 
-  var row = ropes.map(rope => Hammock { rope }), beats = List<Beat>()
+  var row = ropes.map(rope => Hammock { rope }), beats = List<Beat>(), quiet_beats: Size = 0
   for push in pushes {
+    if push.any(amount => amount != 0) { quiet_beats = 0 }
     for place in 0..row.size { row[place].speed += push[place] }
-    beats.push(step(edit row))
+    beats.push(step(edit row, edit quiet_beats))
   }
 
-  beats + settle(edit row)
+  beats + settle(edit row, edit quiet_beats)
 }

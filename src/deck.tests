@@ -3,7 +3,7 @@
 fn beats_for_five_passes(rope: Rope) -> Int {
   var hammock = Hammock { rope, offset: 100 * gap }, beats = 0, passes = 0
   while passes < 5 {
-    next = hammock.swung()
+    next = hammock.swung(1)
     if (next.offset > 0) != (hammock.offset > 0) { passes += 1 }
     hammock = next
     beats += 1
@@ -58,4 +58,17 @@ type Push = Int where -10 * gap <= it <= 10 * gap
 test "the deck is asleep within ten minutes of any push" (hammocks: List<(Rope, Push)>) {
   beats = play(hammocks.map(each => each.0), [hammocks.map(each => Int(each.1))])
   expect beats.size <= 600 * beats_per_second
+}
+
+test "after the last bump, the deck is asleep within half a minute" {
+  beats = play([236, 171, 208, 142], [List.filled(4, each(gap / 4, gap / 2, gap))])
+  (last_bump, _) = bumps_of(beats).last() else panic("they bump")
+  expect beats.size - last_bump <= 30 * beats_per_second
+}
+
+test "a later push doesn't change the music before it" {
+  first: List<List<Int>> = [[gap, gap, gap]]
+  alone = play([90, 140, 200], first)
+  with_more = play([90, 140, 200], first + List.filled(200, [0, 0, 0]) + first)
+  expect with_more[..201] == alone[..201]
 }
