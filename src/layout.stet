@@ -1,8 +1,8 @@
 // Where the ribbons and the gold tiles lie in one beat's column of the score, in pixels.
 import ./deck { Beat, gap, is_honest, is_in_order }
 
-// A ribbon's width, which is also a gold tile's height.
-pub const ribbon_width = 18
+// A ribbon's width with its borders, which is also a gold tile's height.
+pub const ribbon_width = 22
 
 // The water between two ribbons at rest. It stands for the deck's `gap`.
 const room = 36
@@ -54,5 +54,5 @@ proof fn ribbons_never_cross(offsets: [Int], upper: Int, lower: Int) {
 
 test "two touches in a row of three lie side by side" {
   bumps: List<deck.Bump> = [deck.Bump { left: 0, force: 1 }, deck.Bump { left: 1, force: 1 }]
-  expect gold_ys(Beat { offsets: [gap, 0, -gap], bumps }) == [45, 63]
+  expect gold_ys(Beat { offsets: [gap, 0, -gap], bumps }) == [47, 69]
 }

@@ -12,6 +12,9 @@ const column_width = 12
 const beats_per_panel = 30 * beats_per_second
 const panel_width = beats_per_panel * column_width
 
+// Water shows along a ribbon's borders, so a near miss doesn't look like a touch without its gold.
+const tile_height = ribbon_width - 4
+
 const left_margin = 110
 const right_margin = 220  // A mark at the very end of a panel is written here.
 const heading_height = 250
@@ -96,10 +99,10 @@ fn ribbon(beats: [Beat], first: Size, end: Size, place: Size) -> Text {
     before = ribbon_y(place, beats[max(at - 1, 0)].offsets[place])
     now = ribbon_y(place, beats[at].offsets[place])
     after = ribbon_y(place, beats[min(at + 1, beats.size - 1)].offsets[place])
-    start = F64(before + now - ribbon_width) / 2.0
+    start = F64(before + now - tile_height) / 2.0
     rise = F64(after - before) / 2.0
     x = (at - first) * column_width
-    outline = "M{x} {start}l{column_width} {rise}v{ribbon_width}l-{column_width} {-rise}z"
+    outline = "M{x} {start}l{column_width} {rise}v{tile_height}l-{column_width} {-rise}z"
     svg.add("<path fill='{ribbon_color(place, rng.between(-6, 6))}' d='{outline}'/>")
   }
 
