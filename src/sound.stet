@@ -8,11 +8,11 @@ import ./voyage { Voyage }
 
 const samples_per_beat = sample_rate / deck.beats_per_second
 const bytes_per_sample = 4  // Two channels of 16 bits.
-const engine_level = 0.085
+const engine_level = 0.17
 const engine_start_seconds = 2.0
 
-// The faintest touch still rings at a third of the hardest, so that every bump can be heard.
-fn loudness(force: Int) -> F64 { 1.0 - 0.65 * (-F64(force) / (0.3 * F64(deck.gap))).exp() }
+// The faintest touch still rings at nearly half the hardest, so that it is heard over the engine.
+fn loudness(force: Int) -> F64 { 1.0 - 0.55 * (-F64(force) / (0.3 * F64(deck.gap))).exp() }
 
 data Stereo { left: F64, right: F64 }
 

@@ -41,7 +41,7 @@ test "the faintest bump is heard from its beat's first sample, even just after t
   expect with_it[..18_000] == without[..18_000]
   expect with_it[18_000] != without[18_000]
 
-  // Within five milliseconds, it adds something louder than the engine ever is.
+  // Within five milliseconds, it adds something louder than the engine's note in both channels.
   added = List.filled_by(240, i => (with_it[18_000 + i] - without[18_000 + i]).abs())
   expect added.any(level => level > 3.0 * engine_level)
 }

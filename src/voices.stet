@@ -57,7 +57,9 @@ pub fn Chime.new(voice: Voice, key: Key) -> Chime {
     .map(partial => Wave(partial.ratio * hertz, partial.level, partial.seconds * sustain))
 
   // The knock of the bump is over within a beat, so each one stands out from a note that's ringing.
-  Chime { waves: tones + [Wave(1730.0, 0.16, 0.012), Wave(3370.0, 0.12, 0.006)] }
+  // A low note is slow to speak, so it knocks harder.
+  knock = max(sustain, 1.0)
+  Chime { waves: tones + [Wave(1730.0, 0.2 * knock, 0.012), Wave(3370.0, 0.14 * knock, 0.006)] }
 }
 
 // Adds energy to each wave without moving its height. Adding a fresh wave instead could cancel one

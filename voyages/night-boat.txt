@@ -16,4 +16,4 @@ deck Raimundo D3~250 gong | Iara A3~196 gong | Bento D4~222 | Jaci E4~164 | Tain
 
 // A late launch overtakes the boat, and a last log nudges the children.
 1:28  wake  <
-1:46  log   <<<
+1:47  log   <<<
