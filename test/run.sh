@@ -6,3 +6,20 @@ printf 'deck C4~100 | E4~100\n0:01 log >>\n' > voyage.txt
 "$PROGRAM" voyage.txt > bumps
 grep -q 'C4 | E4' bumps
 "$PROGRAM" --help | grep -q usage
+
+# The same voyage always makes the same files.
+"$PROGRAM" voyage.txt --wav a.wav --svg a.svg
+"$PROGRAM" voyage.txt --wav b.wav --svg b.svg
+cmp a.wav b.wav
+cmp a.svg b.svg
+
+# A crowded deck, with the shortest and longest ropes and the lowest and highest notes.
+printf 'deck A0~1000' > crowd.txt
+for rope in $(seq 10 5 500); do printf ' | C8~%s gong' "$rope"; done >> crowd.txt
+printf '\n0:00 barge >>>>>\n0:10 roll <<<<<\n' >> crowd.txt
+"$PROGRAM" crowd.txt --wav crowd.wav --svg crowd.svg
+test "$(grep -c "class='gold'" crowd.svg)" -eq "$("$PROGRAM" crowd.txt | wc -l)"
+
+# The last time that a voyage can name.
+printf 'deck C4~100 | E4~100\n359:59 log >>\n' > late.txt
+"$PROGRAM" late.txt | grep -q '^359:59.250  C4 | E4$'

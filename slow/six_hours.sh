@@ -1,0 +1,14 @@
+#!/bin/sh
+# Plays the longest voyage with the built program, $PROGRAM. It needs 4.3 GB of disk for a minute or two.
+set -eu
+
+folder=$(mktemp -d)
+trap 'rm -r "$folder"' EXIT
+
+grep '^deck' "$(dirname "$0")/../voyages/night-boat.txt" > "$folder/long.txt"
+for minute in $(seq 0 20 340); do echo "$minute:00 barge >>>>"; done >> "$folder/long.txt"
+echo '359:59 barge <<<<<' >> "$folder/long.txt"
+
+"$PROGRAM" "$folder/long.txt" --wav "$folder/long.wav" --svg "$folder/long.svg"
+test "$(wc -c < "$folder/long.wav")" -gt $((6 * 3600 * 48000 * 4))
+test "$(grep -c "class='gold'" "$folder/long.svg")" -eq "$("$PROGRAM" "$folder/long.txt" | wc -l)"
