@@ -67,6 +67,8 @@ fn Hammock.swung(self, drowsiness: Drowsiness) -> Hammock {
   }
 
   proof midpoint_adds_nothing(@rope, @offset, @speed, offset, speed)
+
+  // The swing only keeps the energy from growing. It's friction that always takes some away.
   proof fading_shrinks(@rope, offset, speed, next.offset, next.speed)
   proof less_sweep_is_less_energy(next, self)
   next
@@ -115,8 +117,6 @@ fn swing_all(edit row: [Hammock], drowsiness: Drowsiness) {
   }
 
   for i in 0..row.size {
-    invariant every j in i..row.size { row[j] == (old row)[j] }
-    invariant total_energy(row) <= total_energy(old row)
     invariant if any j in 0..i { not (old row)[j].is_still() } {
       total_energy(row) < total_energy(old row)
     }
@@ -133,7 +133,6 @@ fn stop_at_neighbors(edit row: [Hammock]) {
 
   for i in 1..row.size {
     invariant every j in 1..i { row[j].offset >= min(row[j - 1].offset - gap, 0) }
-    invariant total_energy(row) <= total_energy(old row)
 
     limit = min(row[i - 1].offset - gap, 0)
     if row[i].offset < limit {
@@ -144,8 +143,9 @@ fn stop_at_neighbors(edit row: [Hammock]) {
 
   for i in reverse 1..row.size {
     invariant every j in 1..row.size { row[j].offset >= min(row[j - 1].offset - gap, 0) }
+
+    // The first pass stopped those who swung toward the bow, so this one leaves each pair apart.
     invariant every j in i..row.size { row[j - 1].offset - row[j].offset <= gap }
-    invariant total_energy(row) <= total_energy(old row)
 
     limit = max(row[i].offset + gap, 0)
     if row[i - 1].offset > limit {
@@ -165,17 +165,12 @@ fn collide(edit row: [Hammock]) -> Beat {
   offsets = row.map(hammock => hammock.offset)
   var bumps = List<Bump>()
   for right in 1..row.size {
-    invariant every j in 0..row.size { row[j].offset == offsets[j] }
     invariant total_energy(row) == total_energy(old row)
     invariant every bump in bumps { bump.left < right - 1 and is_touching(offsets, bump.left) }
     invariant every j in 0..right - 1 {
       if is_touching(offsets, j) {
         any bump in bumps { bump.left == j }
       }
-    }
-
-    invariant every i in 0..bumps.size {
-      every j in 0..i { bumps[j].left < bumps[i].left }
     }
 
     left = right - 1

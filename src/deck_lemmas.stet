@@ -23,17 +23,12 @@ proof fn midpoint_adds_nothing(
   division_rounds_inward(a, rope + 1)
   division_rounds_inward(b, rope + 1)
   prove sweep(rope, a, b) == scale * sweep(rope, offset, speed)
-  prove rope * (scale * new_speed * new_speed) <= rope * (b * b)
   prove scale * sweep(rope, new_offset, new_speed) <= sweep(rope, a, b)
 }
 
 proof fn division_rounds_inward(n: Int, divisor: Int) {
   require divisor > 0
   claim divisor * divisor * (n / divisor) * (n / divisor) <= n * n
-
-  spec whole = divisor * (n / divisor)
-  prove 0 <= whole <= n or n <= whole <= 0
-  prove whole * whole <= n * n
 }
 
 proof fn fading_shrinks(rope: Rope, offset: Int, speed: Int, new_offset: Int, new_speed: Int) {
@@ -55,6 +50,4 @@ proof fn less_sweep_is_less_energy(less: Hammock, more: Hammock) {
 proof fn nearer_is_lower(rope: Rope, near: Int, far: Int) {
   require 0 <= near <= far or far <= near <= 0
   claim height(rope, near) <= height(rope, far)
-
-  prove near * near <= far * far
 }

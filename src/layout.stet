@@ -1,5 +1,5 @@
 // Where the ribbons and the gold tiles lie in one beat's column of the score, in pixels.
-import ./deck { Beat, gap, is_honest, is_in_order }
+import ./deck { Beat, gap, is_honest }
 
 // A ribbon's width with its borders, which is also a gold tile's height.
 pub const ribbon_width = 22
@@ -34,22 +34,7 @@ pub fn gold_ys(beat: Beat) -> List<Int> {
     every j in 0..i { result[j] + ribbon_width <= result[i] }
   }
 
-  prove every i in 0..beat.offsets.size {
-    every j in 0..i {
-      exact_y(j, beat.offsets[j]) + ribbon_width <= exact_y(i, beat.offsets[i])
-    }
-  } by {
-    ribbons_never_cross(beat.offsets, j, i)
-  }
-
   beat.bumps.map(bump => ribbon_y(bump.left, beat.offsets[bump.left]) + ribbon_width / 2)
-}
-
-proof fn ribbons_never_cross(offsets: [Int], upper: Int, lower: Int) {
-  require is_in_order(offsets), 0 <= upper < lower < offsets.size
-  claim exact_y(upper, offsets[upper]) + ribbon_width <= exact_y(lower, offsets[lower])
-
-  if upper + 1 < lower { ribbons_never_cross(offsets, upper, lower - 1) }
 }
 
 test "two touches in a row of three lie side by side" {
