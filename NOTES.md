@@ -4,6 +4,9 @@
 - **How fine is "that moment"?** The spec doesn't say. The deck moves in beats of an eighth of a
   second, and a beat is one column of tiles. So two bumps of one pair are always far enough apart to
   be heard and seen as two, and every bump falls on that pulse.
+- **Are limits allowed?** The spec gives none. Pitches are the piano's, ropes are 10 to 1000 cm so
+  that a swing can be drawn and still looks like one, and times stop at six hours because a WAV file
+  does. There's no limit on sleepers or lines.
 
 ## Rules that must always hold
 1. Every bump has one gold tile, every gold tile is one bump, and no gold tile hides another.
@@ -12,3 +15,17 @@
 4. Left alone, the deck always settles back to sleep, and the piece doesn't end before it has.
 5. A longer rope swings more slowly, and a bump passes its shove on down the row.
 6. A mistake in my voyage is reported with its line, and my voyage is never written over.
+
+## Other rules
+- Bumps of different pairs in the same beat sound together, as a chord.
+- A harder bump is louder, but the faintest still rings at nearly half the hardest.
+- The river's lines may be in any order, and a time goes to the nearest beat. Causes that overlap add
+  up, but only to twice the push of the hardest log.
+- A later line never changes the bumps before its time. It can change the volume, which is set once
+  for the whole piece by its loudest moment.
+- The longer nothing pushes and nobody bumps, the faster the deck settles.
+- The piece ends four seconds after the river is calm and everyone is still. A voyage with no river
+  lines is four seconds of engine.
+- The bow is on the listener's left.
+- The same voyage always makes the same files. An output that exists is replaced, all or nothing.
+- The sound is saved before the score. If it's too long for a WAV file, neither is saved.
