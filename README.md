@@ -52,8 +52,7 @@ In a browser, point at a tile to see its time and its two sleepers.
 **Proved,** for every deck and whatever the river does:
 - Only neighbors who touch bump. In each eighth of a second, every two who touch have exactly one
   bump, and nobody has passed through a neighbor.
-- Left alone, the deck loses energy on every beat until everyone hangs still, and the piece doesn't
-  end before that.
+- Left alone, the deck keeps losing energy until everyone hangs still, and it always gets there.
 - Each bump is given one gold tile in its column, between its two ribbons, and no two of a column's
   gold tiles overlap.
 
