@@ -110,6 +110,10 @@ pub spec fn is_touching(offsets: [Int], left: Int) -> Bool {
   0 <= left < offsets.size - 1 and offsets[left] - offsets[left + 1] == gap
 }
 
+pub spec fn is_asleep(beat: Beat) -> Bool {
+  beat.bumps.size == 0 and every offset in beat.offsets { offset == 0 }
+}
+
 fn swing_all(edit row: [Hammock], drowsiness: Drowsiness) {
   claim total_energy(row) <= total_energy(old row)
   claim if (old row).any(hammock => not hammock.is_still()) {
@@ -231,12 +235,16 @@ pub fn play(ropes: [Rope], pushes: [List<Int>]) -> List<Beat> {
   claim terminates
   claim every beat in result { is_honest(beat) and beat.offsets.size == ropes.size }
   claim result.size >= pushes.size
-  claim if result.last() is some(last) {
-    every offset in last.offsets { offset == 0 }
-  }
+  claim if result.last() is some(last) { is_asleep(last) }
+
+  // A beat doesn't show speeds, so this is what says that they're all zero at the end.
+  claim any settle(_, _) returned settling { result[pushes.size..] == settling }
 
   var row = ropes.map(rope => Hammock { rope }), beats = List<Beat>(), quiet_beats: Size = 0
-  for push in pushes {
+  for at, push in pushes {
+    invariant beats.size == at
+    invariant if at > 0 { beats[at - 1].offsets == row.map(hammock => hammock.offset) }
+
     if push.any(amount => amount != 0) { quiet_beats = 0 }
     for place in 0..row.size { row[place].speed += push[place] }
     beats.push(step(edit row, edit quiet_beats))

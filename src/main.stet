@@ -41,6 +41,11 @@ fn is_same(first: cli.File?, second: cli.File?) -> Bool {
 }
 
 fn write_outputs(options: Options, trip: Voyage) {
+  // The sound, the score and the list are each made from the whole piece.
+  claim before sound.write_wav(_, beats, _) { river.sail(trip) returned beats }
+  claim before mosaic.write_svg(_, beats, _) { river.sail(trip) returned beats }
+  claim before print_bumps(_, beats) { river.sail(trip) returned beats }
+
   if is_same(options.wav, options.voyage) or is_same(options.svg, options.voyage) {
     fail Clash.over_voyage
   }

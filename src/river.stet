@@ -68,11 +68,26 @@ fn all_pushes(rockings: [Rocking], sleeper_count: Size) -> List<List<Int>> {
   pushes
 }
 
+// Whether everyone hangs at rest, with no bump, from before the last four seconds to the end.
+pub spec fn ends_asleep(beats: [Beat]) -> Bool {
+  closing = beats.size - 4 * deck.beats_per_second
+  closing >= 0 and every at in max(closing - 1, 0)..beats.size { deck.is_asleep(beats[at]) }
+}
+
 // Every beat of the piece. Both the sound and the score are made from this.
 pub fn sail(trip: Voyage) -> List<Beat> {
+  claim terminates
   claim every beat in result {
     deck.is_honest(beat) and beat.offsets.size == trip.sleepers.size
   }
+
+  // The piece is all that the deck played, and then four seconds more.
+  claim any deck.play(_, _) returned played {
+    result.size == played.size + 4 * deck.beats_per_second and result[..played.size] == played
+  }
+
+  // Nobody is cut off in mid-swing, and no bump is lost in the closing fade.
+  claim ends_asleep(result)
 
   ropes = trip.sleepers.map(sleeper => sleeper.rope)
   var beats = deck.play(ropes, all_pushes(trip.rockings, ropes.size))

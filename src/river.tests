@@ -32,6 +32,16 @@ test "on a calm river nobody stirs" {
   expect beats == List.filled(32, Beat { offsets: [0, 0], bumps: [] })
 }
 
+test "the last swing dies away to nothing, and the piece ends four seconds later" {
+  line = "0:01 {each(Cause.all).name} {each(">", "<<<<<")}"
+  beats = sail(voyage.parse("deck C4~{each(10, 100, 1000)} | D4~150\n{line}"))
+  last_stir = beats.find_last_where(beat => beat.offsets != [0, 0]) else panic("they stir")
+  expect beats[last_stir].offsets.all(offset => offset.abs() < deck.gap / 20)
+
+  // A hammock can be back at its place of rest for a few beats before its speed is gone too.
+  expect 32 < beats.size - 1 - last_stir <= 40
+}
+
 test "one barge builds a dozen sleepers into a long peal, which dies away" {
   sleepers = List.filled_by(12, place => "C4~{220 - 13 * place}").join("|")
   beats = sail(voyage.parse("deck {sleepers}\n0:00 barge >>>"))
