@@ -110,11 +110,16 @@ pub spec fn is_touching(offsets: [Int], left: Int) -> Bool {
   0 <= left < offsets.size - 1 and offsets[left] - offsets[left + 1] == gap
 }
 
+spec fn touches_a_neighbor(offsets: [Int], place: Int) -> Bool {
+  is_touching(offsets, place - 1) or is_touching(offsets, place)
+}
+
 pub spec fn is_asleep(beat: Beat) -> Bool {
   beat.bumps.size == 0 and every offset in beat.offsets { offset == 0 }
 }
 
 fn swing_all(edit row: [Hammock], drowsiness: Drowsiness) {
+  claim every i in 0..row.size { row[i] == (old row)[i].swung(drowsiness) }
   claim total_energy(row) <= total_energy(old row)
   claim if (old row).any(hammock => not hammock.is_still()) {
     total_energy(row) < total_energy(old row)
@@ -129,14 +134,35 @@ fn swing_all(edit row: [Hammock], drowsiness: Drowsiness) {
   }
 }
 
+// Whether the hammocks at `left` and `left + 1` have met, or would have passed through each other.
+spec fn has_met(row: [Hammock], left: Int) -> Bool {
+  0 <= left < row.size - 1 and row[left].offset - row[left + 1].offset >= gap
+}
+
 // Stops each hammock where it meets a neighbor. It's always moved back toward its own place of
 // rest, so this can't add energy, as sharing the overlap between two different ropes could.
 fn stop_at_neighbors(edit row: [Hammock]) {
   claim every i in 1..row.size { row[i - 1].offset - row[i].offset <= gap }
   claim total_energy(row) <= total_energy(old row)
 
+  // Two who met are left touching, and nobody is moved without being left against a neighbor.
+  claim every i in 0..row.size {
+    if has_met(old row, i) { has_met(row, i) }
+  }
+
+  claim every i in 0..row.size {
+    row[i] == (old row)[i] or has_met(row, i - 1) or has_met(row, i)
+  }
+
   for i in 1..row.size {
     invariant every j in 1..i { row[j].offset >= min(row[j - 1].offset - gap, 0) }
+    invariant every j in 0..row.size {
+      if has_met(old row, j) { has_met(row, j) }
+    }
+
+    invariant every j in 0..row.size {
+      row[j] == (old row)[j] or (j < i and row[j].offset <= 0 and has_met(row, j - 1))
+    }
 
     limit = min(row[i - 1].offset - gap, 0)
     if row[i].offset < limit {
@@ -150,6 +176,13 @@ fn stop_at_neighbors(edit row: [Hammock]) {
 
     // The first pass stopped those who swung toward the bow, so this one leaves each pair apart.
     invariant every j in i..row.size { row[j - 1].offset - row[j].offset <= gap }
+    invariant every j in 0..row.size {
+      if has_met(old row, j) { has_met(row, j) }
+    }
+
+    invariant every j in 0..row.size {
+      row[j] == (old row)[j] or has_met(row, j - 1) or has_met(row, j)
+    }
 
     limit = max(row[i].offset + gap, 0)
     if row[i - 1].offset > limit {
@@ -159,12 +192,34 @@ fn stop_at_neighbors(edit row: [Hammock]) {
   }
 }
 
+spec fn is_lone_touch(offsets: [Int], left: Int) -> Bool {
+  is_touching(offsets, left)
+    and not is_touching(offsets, left - 1)
+    and not is_touching(offsets, left + 1)
+}
+
+// Whether two neighbors have traded speeds if they were closing, and else kept them.
+spec fn has_parted(before: [Hammock], after: [Hammock], left: Int) -> Bool {
+  0 <= left < min(before.size, after.size) - 1
+    and after[left].speed == min(before[left].speed, before[left + 1].speed)
+    and after[left + 1].speed == max(before[left].speed, before[left + 1].speed)
+}
+
 // Neighbors who touch trade speeds, as equal weights do. That's how a shove travels down the row.
 fn collide(edit row: [Hammock]) -> Beat {
   proved require every i in 1..row.size { row[i - 1].offset - row[i].offset <= gap }
   claim is_honest(result)
   claim result.offsets == row.map(hammock => hammock.offset)
   claim total_energy(row) == total_energy(old row)
+  claim every i in 0..row.size {
+    row[i] == (old row)[i] or touches_a_neighbor(result.offsets, i)
+  }
+
+  // No shove is lost, and two who bump by themselves part with the faster speed toward the stern.
+  claim row.sum(hammock => hammock.speed) == (old row).sum(hammock => hammock.speed)
+  claim every i in 1..row.size {
+    if is_lone_touch(result.offsets, i - 1) { has_parted(old row, row, i - 1) }
+  }
 
   offsets = row.map(hammock => hammock.offset)
   var bumps = List<Bump>()
@@ -177,9 +232,20 @@ fn collide(edit row: [Hammock]) -> Beat {
       }
     }
 
+    invariant row.sum(hammock => hammock.speed) == (old row).sum(hammock => hammock.speed)
+    invariant every j in 0..row.size {
+      row[j] == (old row)[j] or (j < right and touches_a_neighbor(offsets, j))
+    }
+
+    invariant every j in 0..right - 1 {
+      if is_lone_touch(offsets, j) { has_parted(old row, row, j) }
+    }
+
     left = right - 1
     if offsets[left] - offsets[right] != gap { continue }
 
+    prove row[right] == (old row)[right]
+    prove if is_lone_touch(offsets, left) { row[left] == (old row)[left] }
     left_speed = row[left].speed
     right_speed = row[right].speed
     bumps.push(Bump { left, force: (left_speed - right_speed).abs() })
@@ -198,6 +264,19 @@ fn step(edit row: [Hammock], edit quiet_beats: Size) -> Beat {
   claim result.offsets == row.map(hammock => hammock.offset)
   claim if (old row).any(hammock => not hammock.is_still()) {
     total_energy(row) < total_energy(old row)
+  }
+
+  // No collision is silent. Two whose swings meet are left touching, which is a bump, and whoever
+  // touches nobody has swung as if alone on the deck.
+  spec drowsiness = drowsiness_after(old quiet_beats)
+  claim every i in 1..row.size {
+    if (old row)[i - 1].swung(drowsiness).offset - (old row)[i].swung(drowsiness).offset >= gap {
+      is_touching(result.offsets, i - 1)
+    }
+  }
+
+  claim every i in 0..row.size {
+    touches_a_neighbor(result.offsets, i) or row[i] == (old row)[i].swung(drowsiness)
   }
 
   swing_all(edit row, drowsiness_after(quiet_beats))
