@@ -24,6 +24,24 @@ test "a longer rope never swings more quickly" {
   }
 }
 
+// How many beats, with their fraction, a hammock that's pushed takes to come back to the middle.
+fn half_period(rope: Rope) -> F64 {
+  var hammock = Hammock { rope, speed: 10_000 * gap }, beats = 0.0
+  loop {
+    next = hammock.swung(1)
+    if next.offset < 0 {
+      return beats + F64(hammock.offset) / F64(hammock.offset - next.offset)
+    }
+
+    hammock = next
+    beats += 1.0
+  }
+}
+
+test "each centimeter of rope makes the swing slower" {
+  for rope in shortest_rope..longest_rope { expect half_period(rope) < half_period(rope + 1) }
+}
+
 // Each bump as its beat and its left hammock.
 fn bumps_of(beats: [Beat]) -> List<(Int, Int)> {
   var found = List<(Int, Int)>()

@@ -1,4 +1,5 @@
-import ./voyage
+import ./deck { Rope }
+import ./voyage { Heading, Strength }
 
 fn pushes_of(lines: Str) -> List<List<Int>> {
   all_pushes(voyage.parse("deck C4~100 | D4~100 | E4~100\n{lines}").rockings, 3)
@@ -8,12 +9,27 @@ fn first_pushed(lines: Str) -> List<Int?> {
   [0, 1, 2].map(place => pushes_of(lines).find_where(row => row[place] != 0))
 }
 
+// How many beats a cause pushes the first hammock one way, and then the other, and so on.
+fn half_waves(cause: Str) -> List<Int> {
+  pushes = pushes_of("0:00 {cause} >>>>>").map(row => row[0]).filter(push => push != 0)
+  pushes.chunks_by(push => push > 0).map(run => run.size)
+}
+
 test "each cause starts on time, and reaches the hammocks in its own way" {
   expect first_pushed("0:02 roll >") == [16, 16, 16]
   expect first_pushed("0:02 wake >") == [16, 20, 24]
   expect first_pushed("0:02 wake <") == [24, 20, 16]
   expect first_pushed("0:02 barge >>>>>") == [17, 22, 27]  // It swells from nothing.
   expect first_pushed("0:02 log >") == [16, none, none]
+}
+
+test "a roll heaves once, a wake is one wave, and a barge's waves shorten over 48 seconds" {
+  expect half_waves("roll") == [12]
+  expect half_waves("wake") == [14, 14]
+  barge = half_waves("barge")
+  expect pushes_of("0:00 barge >").size == 48 * 8 + 2 * 5  // It takes 5 beats to pass a hammock.
+  expect barge.size == 23
+  for i in 5..barge.size { expect barge[i] < barge[i - 5] }
 }
 
 test "arrows give the direction and the strength" {
@@ -25,6 +41,7 @@ test "lines add up in any order, as far as the boat can heel" {
   expect pushes_of("0:09 wake <\n0:01 barge >") == pushes_of("0:01 barge >\n0:09 wake <")
   expect pushes_of("0:00 log >\n0:00 log >>") == pushes_of("0:00 log >>>")
   expect pushes_of("0:00 log >>>>>\n".repeat(9)) == [[hardest_push, 0, 0]]
+  expect pushes_of("0:00 log <<<<<\n".repeat(3)) == [[0, 0, -200_000]]
 }
 
 test "on a calm river nobody stirs" {
@@ -61,4 +78,55 @@ test "the deck settles within ten minutes of the worst pounding" {
   }
 
   expect sail(voyage.parse(text)).size < (100 * seconds_apart + 600) * deck.beats_per_second
+}
+
+// How many times a sleeper swings through the middle.
+fn passes(beats: [Beat], place: Size) -> Int {
+  beats.chunks_by(beat => beat.offsets[place] > 0).size - 1
+}
+
+test "each sleeper swings on their own rope" {
+  // In the first five seconds, nobody has come to rest yet.
+  beats = sail(voyage.parse("deck C4~25 | D4~10 | E4~50\n0:00 roll >"))[..40]
+  expect beats.all(beat => beat.bumps.is_empty())
+  expect passes(beats, 1) > passes(beats, 0) > passes(beats, 2)
+}
+
+test "a log's shove reaches the far end through unequal ropes" {
+  (arrows, order) = each((">>>>>", [0, 1, 2, 3]), ("<<<<<", [3, 2, 1, 0]))
+  beats = sail(voyage.parse("deck C4~250 | C4~90 | C4~600 | C4~140 | C4~200\n0:00 log {arrows}"))
+  var reached = List<Int>()
+  for beat in beats {
+    for bump in beat.bumps { _ = reached.push_unique(bump.left) }
+  }
+
+  expect reached == order
+}
+
+type EarlyBeat = Int where 0 <= it < 60 * deck.beats_per_second
+data Line { beat: EarlyBeat, cause: Cause, heading: Heading, strength: Strength }
+
+// Each bump and its beat, in a voyage with these ropes and these lines.
+fn music(ropes: [Rope], lines: [Line]) -> List<(Int, Bump)> {
+  var text = "deck {ropes.map(rope => "C4~{rope}").join("|")}\n", bumps = List<(Int, Bump)>()
+  for line in lines {
+    arrows = voyage.arrows_for(line.heading, line.strength)
+    text += "{voyage.format_time(line.beat)} {line.cause.name} {arrows}\n"
+  }
+
+  for at, beat in sail(voyage.parse(text)) {
+    for bump in beat.bumps { bumps.push((at, bump)) }
+  }
+
+  bumps
+}
+
+test "a line changes no bump before its time, wherever it's written" (
+  ropes: [Rope; 3],
+  lines: [Line; 3],
+) {
+  whole = music(ropes, lines)
+  expect music(ropes, lines.reversed()) == whole
+  expect music(ropes, lines[1..]).filter(bump => bump.0 < lines[0].beat)
+    == whole.filter(bump => bump.0 < lines[0].beat)
 }
