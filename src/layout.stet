@@ -14,8 +14,17 @@ pub fn ribbon_y(place: Int, offset: Int) -> Int {
   place * (ribbon_width + room) + (offset * room).floor_div(gap)
 }
 
-spec fn exact_y(place: Int, offset: Int) -> Int {
+pub spec fn exact_y(place: Int, offset: Int) -> Int {
   place * (ribbon_width + room) + (offset * room).floor_div(gap)
+}
+
+// In each column, the ribbons lie in the deck's order, with the bow at the top.
+pub proof fn ribbons_keep_their_order(offsets: [Int], upper: Int, lower: Int) {
+  require deck.is_in_order(offsets), 0 <= upper <= lower < offsets.size
+  claim exact_y(upper, offsets[upper]) + (lower - upper) * ribbon_width
+    <= exact_y(lower, offsets[lower])
+
+  if upper < lower { ribbons_keep_their_order(offsets, upper, lower - 1) }
 }
 
 // The middles of a beat's gold tiles.

@@ -41,7 +41,32 @@ fn ribbon_color(place: Int, lighter: Int) -> Text {
 // it.
 data Frame { left: Int, top: Int, height: Int }
 
+// Whether each ribbon is inside the panel, with water to spare. So are the gold tiles between them.
+spec fn Frame.holds(self, beat: Beat) -> Bool {
+  every place, offset in beat.offsets {
+    ribbon_width <= layout.exact_y(place, offset) - @top <= @height - ribbon_width
+  }
+}
+
+proof fn outer_ribbons_are_outermost(offsets: [Int]) {
+  require deck.is_in_order(offsets)
+  claim every place, offset in offsets {
+    layout.exact_y(0, offsets[0])
+      <= layout.exact_y(place, offset)
+      <= layout.exact_y(offsets.size - 1, offsets[offsets.size - 1])
+  } by {
+    layout.ribbons_keep_their_order(offsets, 0, place)
+    layout.ribbons_keep_their_order(offsets, place, offsets.size - 1)
+  }
+}
+
 fn frame_for(trip: Voyage, beats: [Beat]) -> Frame {
+  proved require every beat in beats {
+    deck.is_honest(beat) and beat.offsets.size == trip.sleepers.size
+  }
+
+  claim every beat in beats { result.holds(beat) } by { outer_ribbons_are_outermost(beat.offsets) }
+
   last = trip.sleepers.size - 1
   highest = beats.map(beat => ribbon_y(0, beat.offsets[0])).min() else 0
   lowest = beats.map(beat => ribbon_y(last, beat.offsets[last])).max() else 0
@@ -53,6 +78,26 @@ fn frame_for(trip: Voyage, beats: [Beat]) -> Frame {
   }
 }
 
+fn panel_count(beat_count: Size) -> Size { beat_count.ceil_div(beats_per_panel) }
+
+// A panel's upper edge on the page.
+fn panel_y(frame: Frame, panel: Size) -> Int {
+  heading_height + panel * (frame.height + panel_spacing)
+}
+
+fn page_height(frame: Frame, beat_count: Size) -> Int { panel_y(frame, panel_count(beat_count)) }
+
+pub proof fn no_panel_covers_another(frame: Frame, upper: Size, lower: Size) {
+  require frame.height >= 0, upper < lower
+  claim panel_y(frame, upper) + frame.height < panel_y(frame, lower)
+}
+
+pub proof fn every_beat_is_on_the_page(frame: Frame, beat_count: Size, at: Size) {
+  require frame.height >= 0, at < beat_count
+  claim at / beats_per_panel < panel_count(beat_count)
+  claim 0 <= panel_y(frame, at / beats_per_panel) <= page_height(frame, beat_count) - frame.height
+}
+
 fn text(class: Str, x: Int, y: Int, words: Str) -> Text {
   element: Html = "<text class='{class}' x='{x}' y='{y}'>{words}</text>\n"
   element.xml()
@@ -60,7 +105,7 @@ fn text(class: Str, x: Int, y: Int, words: Str) -> Text {
 
 fn opening(trip: Voyage, beats: [Beat], frame: Frame) -> Text {
   width = frame.left + max(panel_width, 46 * trip.title.char_count()) + right_margin
-  height = heading_height + beats.size.ceil_div(beats_per_panel) * (frame.height + panel_spacing)
+  height = page_height(frame, beats.size)
   sleepers = trip.sleepers.size.with_noun("sleeper", "sleepers")
   bumps = beats.sum(beat => beat.bumps.size).with_noun("bump", "bumps")
   summary = "{sleepers} · {bumps} · {clock(beats.size)} · a gold tile at every touch"
@@ -156,15 +201,16 @@ fn captions(trip: Voyage, frame: Frame, first: Size, end: Size) -> Text {
 }
 
 pub fn write_svg<E>(trip: Voyage, beats: [Beat], add: fn([u8]) fails E) {
-  proved require every beat in beats { deck.is_honest(beat) }
+  proved require every beat in beats {
+    deck.is_honest(beat) and beat.offsets.size == trip.sleepers.size
+  }
 
   frame = frame_for(trip, beats)
   add(opening(trip, beats, frame))
-  for panel in 0..beats.size.ceil_div(beats_per_panel) {
+  for panel in 0..panel_count(beats.size) {
     first = panel * beats_per_panel
     end = min(first + beats_per_panel, beats.size)
-    y = heading_height + panel * (frame.height + panel_spacing)
-    add("<g class='panel' transform='translate({frame.left} {y})'>\n")
+    add("<g class='panel' transform='translate({frame.left} {panel_y(frame, panel)})'>\n")
     add(captions(trip, frame, first, end))
     add("<svg width='{panel_width}' height='{frame.height}'><use href='#water'/></svg>\n")
     add("<g transform='translate(0 {-frame.top})'>\n")
