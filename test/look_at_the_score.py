@@ -1,0 +1,120 @@
+#!/usr/bin/env python3
+# Draws voyages with the built program, and checks what each score shows against its list of bumps.
+import colorsys
+import os
+import pathlib
+import re
+import subprocess
+
+from score import COLUMN, Score, seconds
+
+TOP = pathlib.Path(__file__).resolve().parent.parent
+VOYAGES = {
+    "sample": (TOP / "voyages" / "night-boat.txt").read_text("utf-8"),
+    "calm": "deck C4~100",
+    "wild": "deck C4~1000 | D4~10 | E4~300 | F4~990\n" + "0:00 roll >>>>>\n0:40 log <<<<<\n" * 3,
+    "last column": "deck C4~100 | D4~100\n0:29.625 log >>",
+    "first column": "deck C4~100 | D4~100\n1:00 log <\n0:29.75 log >>",
+    "long words": f"title {'Far ' * 30}\ndeck {'Maria ' * 20}C4~70 | D4~200\n0:03 barge <<<",
+}
+
+
+def check_page(score, columns):
+    assert all(score.page.holds(shape) for shape in score.shapes)
+    assert all(upper.bottom < lower.top for upper, lower in zip(score.panels, score.panels[1:]))
+    assert score.starts == list(range(0, int(max(columns)) + 1, 30)), score.starts
+    assert list(columns) == [beat / 8 for beat in range(len(columns))]
+
+
+def hue(fill):
+    return int(re.match(r"hsl\((\d+),", fill)[1])
+
+
+def follow_ribbons(score, columns):
+    """Gives each sleeper's name, from the top down, and their depth in its panel at each moment."""
+    count = len(columns[0])
+    names, swatches = score.all("name"), score.all("swatch")
+    assert len(names) == len(swatches) == count * len(score.panels)
+    assert all(len(column) == count for column in columns.values())
+    for place in range(count):
+        # A ribbon ends at rest, which is where its name and its color stand beside every panel.
+        rest = columns[max(columns)][place].middle - score.panels[-1].top
+        for panel, name, swatch in zip(score.panels, names[place::count], swatches[place::count]):
+            assert swatch.middle == panel.top + rest and abs(name.top - swatch.middle) < COLUMN
+            assert name.words == names[place].words and name.left < swatch.left < panel.left
+
+        # Each edge of a tile is halfway between two beats, so the swing can be traced back from there.
+        depths, depth, edge = {}, rest, rest
+        for moment, column in reversed(columns.items()):
+            tile = column[place]
+            a, b, c, d = (y - score.panels[score.panel_of(tile)].top for _, y in tile.points)
+            assert (b + c) / 2 == edge, ("the ribbon is broken", place, moment)
+            assert d - a == c - b > COLUMN and tile.right - tile.left == COLUMN
+            assert hue(tile.fill) == hue(swatches[place].fill)
+            depths[moment], edge = depth, (a + d) / 2
+            depth = 2 * edge - depth
+        yield names[place].words, depths
+
+
+def check_gold(score, columns, listed):
+    names, depths = zip(*follow_ribbons(score, columns))
+    assert [tile.words for tile in score.all("gold")] == listed
+    for tile in score.all("gold"):
+        moment, shore = score.moment(tile), score.panels[score.panel_of(tile)].top
+        lower = sum(ribbon.middle < tile.middle for ribbon in columns[moment])
+        assert 0 < lower < len(names), tile
+        time, pair = tile.words.split("  ")
+        assert (moment, f"{names[lower - 1]} | {names[lower]}") == (seconds(time), pair), (moment, tile)
+
+        # It fills its column, from the middle of one ribbon to the middle of the next.
+        assert (tile.top - shore, tile.bottom - shore) == (depths[lower - 1][moment], depths[lower][moment])
+        assert tile.right - tile.left == COLUMN
+    glows = [(glow.left, glow.top) for glow in score.all("glow")]
+    assert glows == [(tile.left + COLUMN / 2, tile.middle) for tile in score.all("gold")]
+
+
+def check_nothing_covers_gold(score):
+    laid = []
+    for shape in score.shapes:
+        assert not any(shape.overlaps(tile) for tile in laid), shape
+        if shape.kind == "gold":
+            laid.append(shape)
+
+
+def check_only_gold_is_golden(score):
+    paint = re.search(r"\.gold \{ fill: url\(#(\w+)\)", score.root.find("{*}style").text)[1]
+    stops = [bytes.fromhex(stop.get("stop-color")[1:]) for stop in score.root.find(f".//*[@id='{paint}']")]
+    assert stops and all(35 <= 360 * colorsys.rgb_to_hsv(*stop)[0] <= 60 for stop in stops)
+    assert not any(35 <= hue(tile.fill) <= 60 for tile in score.all("ribbon"))
+
+
+def check_words(score, columns, voyage, listed):
+    deck = re.search(r"^deck (.*)", voyage, re.MULTILINE)[1]
+    labels = [entry.split("~")[0].strip() for entry in deck.split("|")]
+    assert [name.words for name in score.all("name")] == labels * len(score.panels)
+
+    marks = []
+    for tick, label in score.labeled_ticks("river"):
+        index = sum(panel.bottom <= tick.top for panel in score.panels) - 1
+        marks.append((score.time_at(index, tick.left), *label.words.split()))
+    lines = [line.split() for line in voyage.splitlines() if line[:1].isdigit()]
+    assert sorted(marks) == sorted((seconds(time), cause, arrows) for time, cause, arrows in lines)
+
+    sleepers, bumps, length, _ = (part.split()[0] for part in score.all("summary")[0].words.split(" · "))
+    assert (int(sleepers), int(bumps), seconds(length)) == (len(labels), len(listed), len(columns) // 8)
+
+
+for title, voyage in VOYAGES.items():
+    print(title, flush=True)
+    pathlib.Path("voyage.txt").write_text(voyage, "utf-8")
+    command = [os.environ["PROGRAM"], "voyage.txt"]
+    listed = subprocess.check_output(command, encoding="utf-8").splitlines()
+    assert listed or title == "calm"
+    subprocess.run(command + ["--svg", "score.svg"], check=True)
+    score = Score("score.svg")
+    columns = score.columns()
+    check_page(score, columns)
+    check_gold(score, columns, listed)
+    check_nothing_covers_gold(score)
+    check_only_gold_is_golden(score)
+    check_words(score, columns, voyage, listed)
