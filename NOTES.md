@@ -18,6 +18,7 @@
 
 ## Other rules
 - Bumps of different pairs in the same beat sound together, as a chord.
+- Sleepers who share a pitch, or are octaves apart, add to each other's sound when they're bumped.
 - A harder bump is louder, but the faintest still rings at nearly half the hardest.
 - The river's lines may be in any order, and a time goes to the nearest beat. Causes that overlap add
   up, but only to twice the push of the hardest log.

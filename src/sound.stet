@@ -1,6 +1,6 @@
 // Mixes the bumps and the engine into a WAV file.
 import math { pi }
-import ./deck { Beat }
+import ./deck { Beat, Bump }
 import ./river
 import ./voices { Chime, sample_rate }
 import ./pitch
@@ -22,6 +22,16 @@ fn pan(place: Int, sleeper_count: Int) -> Stereo {
   Stereo { left: angle.cos(), right: angle.sin() }
 }
 
+fn strike_all(edit chimes: [Chime], bumps: [Bump]) {
+  if bumps.is_empty() { return }
+
+  slopes = voices.Slopes(chimes)
+  for bump in bumps {
+    chimes[bump.left].strike(loudness(bump.force), slopes)
+    chimes[bump.left + 1].strike(loudness(bump.force), slopes)
+  }
+}
+
 // Passes each beat's samples to `hear`, in order. A bump starts on the first sample of its beat.
 fn mix<E>(trip: Voyage, beats: [Beat], hear: fn([Stereo]) fails E) {
   engine_hertz = pitch.hertz(trip.engine)
@@ -30,11 +40,7 @@ fn mix<E>(trip: Voyage, beats: [Beat], hear: fn([Stereo]) fails E) {
   var solo = List.filled(samples_per_beat, 0.0)
   var block = List.filled(samples_per_beat, Stereo { left: 0.0, right: 0.0 })
   for at, beat in beats {
-    for bump in beat.bumps {
-      chimes[bump.left].strike(loudness(bump.force))
-      chimes[bump.left + 1].strike(loudness(bump.force))
-    }
-
+    strike_all(edit chimes, beat.bumps)
     for i, edit sample in block {
       time = F64(at * samples_per_beat + i) / F64(sample_rate)
       hum = engine_level * min(time / engine_start_seconds, 1.0) * voices.drone(engine_hertz, time)

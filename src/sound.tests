@@ -1,4 +1,3 @@
-import ./deck { Bump }
 import ./listening { level_at }
 import ./pitch { Key }
 import ./voyage
@@ -46,6 +45,35 @@ test "the faintest bump is heard from its beat's first sample, even just after t
   expect added.any(level => level > 3.0 * engine_level)
 }
 
+// How much louder a note is just after a beat starts than just before.
+fn swell(samples: [F64], beat: Int, key: Key) -> F64 {
+  start = beat * samples_per_beat
+  before = level_at(samples[start - 2400..start], pitch.hertz(key))
+  level_at(samples[start..start + 2400], pitch.hertz(key)) - before
+}
+
+test "sleepers who share a pitch don't cancel each other's note" {
+  sleeper = "C6~100 {each("marimba", "bell", "gong")}"
+  trip = voyage.parse("deck F4~100 | {sleeper} | C6~100 marimba")
+  later = each(3..8)
+  expect swell(mono(trip, beats_with([(0, 0, 0), (later, 1, 0)])), later, 84) > 0.3
+}
+
+test "on a deck in unison, every bump makes the note swell" {
+  row = [100, 130, 140, 80].map(rope => "C4~{rope} marimba").join("|")
+  trip = voyage.parse("deck {row}\n0:01 log >>>")
+  beats = river.sail(trip)
+  samples = mono(trip, beats)
+  for at, beat in beats {
+    if not beat.bumps.is_empty() { expect swell(samples, at, 60) > 0.3 }
+  }
+}
+
+test "a knock isn't canceled by what's left of one in the beat before" {
+  samples = mono(voyage.parse(trio), beats_with([(2, 0, each(0, 9999, deck.gap)), (3, 1, 0)]))
+  expect level_at(samples[18_000..18_480], 1730.0) > 0.1
+}
+
 test "a harder bump is louder" {
   expect loudness(0) < loudness(deck.gap / 10) < loudness(deck.gap) <= 1.0
 }
@@ -65,6 +93,67 @@ test "the file is 16-bit stereo at 48 kHz, and its peak is just under full scale
   expect bytes[36..40] == "data".bytes and bytes.le32(40) == u32(bytes.size - 44)
   levels = bytes[44..].chunks(2).map(pair => Int(i16.wrap(Int(pair[0]) + 256 * Int(pair[1]))).abs())
   expect levels.max() == 30_000
+}
+
+// What a player gives the left ear and the right, where 1 is full scale.
+fn ears(trip: Voyage, beats: [Beat]) -> [List<F64>; 2] {
+  bytes = wav(trip, beats)
+  var channels = [List<F64>(), List<F64>()]
+  for i in 0..(bytes.size - 44) / 2 {
+    word = bytes.le16(44 + 2 * i) else panic("it's inside the file")
+    channels[i % 2].push(F64(i16.wrap(word)) / 32_768.0)
+  }
+
+  channels
+}
+
+// A note's level in the quarter of a second from the start of a beat.
+fn note_level(samples: [F64], beat: Int, key: Key) -> F64 {
+  level_at(samples[6000 * beat..6000 * (beat + 2)], pitch.hertz(key))
+}
+
+test "bumps in one beat are a chord, which runs from the bow on the left to the stern on the right" {
+  trip = voyage.parse("deck C5~100 | D5~100 | F5~100 | A5~100")
+  [left, right] = ears(trip, beats_with([(2, 0, 0), (2, 2, 0)]))
+  on_left = trip.sleepers.map(sleeper => note_level(left, 2, sleeper.key))
+  on_right = trip.sleepers.map(sleeper => note_level(right, 2, sleeper.key))
+  expect on_left[0] > on_left[1] > on_left[2] > on_left[3] > 0.03
+  expect 0.03 < on_right[0] < on_right[1] < on_right[2] < on_right[3]
+  expect on_left[0] > 2.0 * on_right[0] and on_right[3] > 2.0 * on_left[3]
+}
+
+test "both notes of the faintest bump ring at nearly half the hardest's" {
+  faint = mono(voyage.parse(trio), beats_with([(2, 1, 0)]))
+  hard = mono(voyage.parse(trio), beats_with([(2, 1, 9 * deck.gap)]))
+  for key in [Key(65), 69] {
+    expect 0.4 < note_level(faint, 2, key) / note_level(hard, 2, key) < 0.5
+  }
+}
+
+test "neither the engine's start nor the closing fade softens a bump" {
+  levels =
+    [0, 3, 6].map(at => note_level(mono(voyage.parse(trio), beats_with([(at, 1, 0)])), at, 69))
+  for level in levels { expect (level / levels[1] - 1.0).abs() < 0.01 }
+}
+
+test "each sleeper rings in their own voice" {
+  trip = voyage.parse("deck C5~100 gong | F5~100 bell | A5~100 marimba")
+  samples = mono(trip, beats_with([(0, 0, 0), (0, 1, 0)]))
+  kept = trip.sleepers.map(
+    sleeper => note_level(samples, 6, sleeper.key) / note_level(samples, 0, sleeper.key)
+  )
+
+  // A gong rings longest, and a marimba is soon gone.
+  expect kept[0] > 0.75 > kept[1] > 0.6 and kept[2] < 0.3
+}
+
+test "with no bumps, the engine drones quietly in both ears until the last four seconds" {
+  for samples in ears(voyage.parse("engine E2\n{trio}"), beats_with([]) + beats_with([])) {
+    levels = samples.chunks(sample_rate).map(second => level_at(second, pitch.hertz(40)))
+    expect levels[2..6].all(level => 0.08 < level < 0.1)
+    expect levels[0] < levels[1] < 0.08
+    expect levels[5] > levels[6] > levels[7] > levels[8] > levels[9]
+  }
 }
 
 test "a piece that a WAV file can't hold is refused" {

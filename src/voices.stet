@@ -39,12 +39,13 @@ fn partials(voice: Voice) -> List<Partial> {
 }
 
 // A point that circles the origin and spirals in. Its height is the sound.
-type Wave { x: F64 = 0.0, y: F64 = 0.0, turn_x: F64, turn_y: F64, level: F64 }
+type Wave { x: F64 = 0.0, y: F64 = 0.0, turn_x: F64, turn_y: F64, level: F64, millihertz: Int }
 
 fn Wave.new(hertz: F64, level: F64, seconds: F64) -> Wave {
   angle = tau * hertz / F64(sample_rate)
   shrink = (-1.0 / (seconds * F64(sample_rate))).exp()
-  Wave { turn_x: shrink * angle.cos(), turn_y: shrink * angle.sin(), level }
+  millihertz = (1000.0 * hertz).round().to_int() else panic("a frequency is finite")
+  Wave { turn_x: shrink * angle.cos(), turn_y: shrink * angle.sin(), level, millihertz }
 }
 
 pub type Chime { waves: List<Wave> }
@@ -62,13 +63,29 @@ pub fn Chime.new(voice: Voice, key: Key) -> Chime {
   Chime { waves: tones + [Wave(1730.0, 0.2 * knock, 0.012), Wave(3370.0, 0.14 * knock, 0.006)] }
 }
 
-// Adds energy to each wave without moving its height. Adding a fresh wave instead could cancel one
-// that's still ringing, and the bump would be lost.
-pub fn Chime.strike(edit self, loudness: F64) {
+// How fast the whole deck's sound is rising at each frequency. Sleepers share a frequency when they
+// have one pitch or are octaves apart, and they all share the knock's.
+pub type Slopes { by_millihertz: Map<Int, F64> }
+
+pub fn Slopes.new(chimes: [Chime]) -> Slopes {
+  var by_millihertz = Map<Int, F64>()
+  for chime in chimes {
+    for wave in chime.waves { by_millihertz.get_or_insert(wave.millihertz, 0.0) += wave.x }
+  }
+
+  Slopes { by_millihertz }
+}
+
+// Adds energy at each wave's frequency without moving its height, by pushing it the way that the
+// deck's sound is already going. A push the other way could cancel a wave that's still ringing,
+// whether in this chime or another, and the bump would be lost.
+pub fn Chime.strike(edit self, loudness: F64, slopes: Slopes) {
   for edit wave in @waves {
+    slope = slopes.by_millihertz.get(wave.millihertz) else panic("this chime is on the deck")
+    direction = if slope < 0.0 { -1.0 } else { 1.0 }
     added = loudness * wave.level
-    reach = (wave.x * wave.x + added * added).sqrt()
-    wave.x = if wave.x < 0.0 { -reach } else { reach }
+    along = max(direction * wave.x, 0.0)
+    wave.x += direction * ((along * along + added * added).sqrt() - along)
   }
 }
 

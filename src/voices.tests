@@ -1,6 +1,8 @@
 import ./listening { level_at }
 import ./pitch
 
+fn Chime.strike_alone(edit self, loudness: F64) { @strike(loudness, Slopes([self])) }
+
 fn next_samples(edit chime: Chime, count: Size) -> List<F64> {
   var samples = List.filled(count, 0.0)
   chime.ring(edit samples)
@@ -10,7 +12,7 @@ fn next_samples(edit chime: Chime, count: Size) -> List<F64> {
 test "each voice is loudest at its own pitch" {
   key: Key = each(45, 69, 96)
   var chime = Chime(each(Voice.all), key)
-  chime.strike(1.0)
+  chime.strike_alone(1.0)
   samples = next_samples(edit chime, 12_000)
   own = level_at(samples, pitch.hertz(key))
   expect own > 0.4
@@ -22,7 +24,7 @@ test "each voice is loudest at its own pitch" {
 test "a chime is silent until it's struck, and again in the end" {
   var chime = Chime(each(Voice.all), each(21, 108))
   expect chime.is_silent()
-  chime.strike(1.0)
+  chime.strike_alone(1.0)
   expect not chime.is_silent()
   for _ in 0..130 { _ = next_samples(edit chime, sample_rate) }
   expect chime.is_silent()
@@ -30,10 +32,10 @@ test "a chime is silent until it's struck, and again in the end" {
 
 test "striking a ringing chime never makes it quieter" (delay: u8) {
   var once = Chime(:bell, 69)
-  once.strike(1.0)
+  once.strike_alone(1.0)
   _ = next_samples(edit once, 6000 + Int(delay))
   var twice = copy once
-  twice.strike(0.4)
+  twice.strike_alone(0.4)
   expect level_at(next_samples(edit twice, 2400), 440.0)
     > level_at(next_samples(edit once, 2400), 440.0)
 }

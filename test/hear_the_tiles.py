@@ -6,41 +6,53 @@ import os
 import pathlib
 import subprocess
 import wave
-import xml.etree.ElementTree as xml
+from operator import mul, sub
 
-SVG = "{http://www.w3.org/2000/svg}"
-PIXELS_PER_SECOND = 96
-SECONDS_PER_PANEL = 30
+from score import Score, seconds
 
 voyage = pathlib.Path(__file__).resolve().parent.parent / "voyages" / "night-boat.txt"
 command = [os.environ["PROGRAM"], voyage]
 subprocess.run(command + ["--wav", "a.wav", "--svg", "a.svg"], check=True)
 
-panels = [g for g in xml.parse("a.svg").iter(SVG + "g") if g.get("class") == "panel"]
-tiles = [
-    index * SECONDS_PER_PANEL + int(rect.get("x")) / PIXELS_PER_SECOND
-    for index, panel in enumerate(panels)
-    for rect in panel.iter(SVG + "rect")
-    if rect.get("class") == "gold"
-]
-
-listed = []
-for line in subprocess.check_output(command, encoding="utf-8").splitlines():
-    minutes, seconds = line.split()[0].split(":")
-    listed.append(60 * int(minutes) + float(seconds))
+score = Score("a.svg")
+tiles = [score.moment(tile) for tile in score.all("gold")]
+listed = [seconds(line.split()[0]) for line in subprocess.check_output(command, encoding="utf-8").splitlines()]
 assert tiles == listed and len(tiles) > 200, (len(tiles), len(listed))
 
 with wave.open("a.wav") as sound:
     rate = sound.getframerate()
-    left = array.array("h", sound.readframes(sound.getnframes()))[::2]
-
-# A strike is a sudden corner in the wave. Differencing four times hides the ringing notes.
-levels = list(left)
-for _ in range(4):
-    levels = [now - before for before, now in zip([0] + levels, levels)]
+    samples = array.array("h", sound.readframes(sound.getnframes()))
+assert len(samples) / 2 / rate == len(score.columns()) / 8, "the sound and the score differ in length"
 
 window = rate // 1000
-peaks = [max(map(abs, levels[at : at + window])) for at in range(0, len(levels), window)]
-onsets = [ms for ms in range(10, len(peaks)) if peaks[ms] > 2 * max(peaks[ms - 10 : ms]) + 20]
-moments = sorted({round(1000 * time) for time in tiles})
-assert onsets == moments, ("unseen", set(onsets) - set(moments), "unheard", set(moments) - set(onsets))
+
+
+def corners(levels):
+    """The milliseconds with a sudden corner in the wave. Differencing hides the ringing notes."""
+    for _ in range(4):
+        levels = list(map(sub, levels, [0] + levels))
+    peaks = [max(map(abs, levels[at : at + window])) for at in range(0, len(levels), window)]
+    return {ms for ms in range(10, len(peaks)) if peaks[ms] > 2 * max(peaks[ms - 10 : ms]) + 20}
+
+
+def starts_a_note(levels, ms):
+    """Whether this millisecond has a sound that the ten before it don't predict, by Burg's method.
+
+    A strike needn't make a corner, since its waves may happen to start in opposite directions."""
+    errors = backward = levels[(ms - 10) * window : (ms + 1) * window : 2]
+    last = window // 2
+    for _ in range(24):
+        errors, backward = errors[1:], backward[:-1]
+        e, b = errors[:-last], backward[:-last]
+        share = 2 * sum(map(mul, e, b)) / (sum(map(mul, e, e)) + sum(map(mul, b, b)))
+        pairs = list(zip(errors, backward))
+        errors, backward = [x - share * y for x, y in pairs], [y - share * x for x, y in pairs]
+    return max(map(abs, errors[-last:])) > 3 * max(map(abs, errors[:-last]))
+
+
+moments = {round(1000 * time) for time in tiles}
+columns = {round(1000 * time) for time in score.columns() if time > 0}
+for channel in (0, 1):
+    levels = list(samples[channel::2])
+    onsets = corners(levels) | {ms for ms in columns if starts_a_note(levels, ms)}
+    assert onsets == moments, ("unseen", onsets - moments, "unheard", moments - onsets)
