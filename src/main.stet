@@ -40,7 +40,28 @@ fn is_same(first: cli.File?, second: cli.File?) -> Bool {
   first is some(a) and second is some(b) and io.is_same_file(a.path(), b.path())
 }
 
+fn save_sound(file: cli.File, trip: Voyage, beats: [Beat]) {
+  io.save_or_print(file.path(), add => sound.write_wav(trip, beats, add))
+}
+
+fn save_score(file: cli.File, trip: Voyage, beats: [Beat]) {
+  proved require every beat in beats {
+    deck.is_honest(beat) and beat.offsets.size == trip.sleepers.size
+  }
+
+  io.save_or_print(file.path(), add => mosaic.write_svg(trip, beats, add))
+}
+
 fn write_outputs(options: Options, trip: Voyage) {
+  // No file is saved until it's known not to be the voyage, under any name.
+  claim before save_sound(out, _, _) {
+    io.is_same_file(out.path(), options.voyage.path()) returned false
+  }
+
+  claim before save_score(out, _, _) {
+    io.is_same_file(out.path(), options.voyage.path()) returned false
+  }
+
   // The sound, the score and the list are each made from the whole piece.
   claim before sound.write_wav(_, beats, _) { river.sail(trip) returned beats }
   claim before mosaic.write_svg(_, beats, _) { river.sail(trip) returned beats }
@@ -53,14 +74,12 @@ fn write_outputs(options: Options, trip: Voyage) {
   if is_same(options.wav, options.svg) { fail Clash.one_file_for_both }
 
   beats = river.sail(trip)
-  if options.wav is some(file) {
-    io.save_or_print(file.path(), add => sound.write_wav(trip, beats, add))
-  }
+  if options.wav is some(file) { save_sound(file, trip, beats) }
 
   if options.svg is some(file) {
     // Two names for a new file only turn out to be the same once it exists.
     if is_same(options.wav, file) { fail Clash.one_file_for_both }
-    io.save_or_print(file.path(), add => mosaic.write_svg(trip, beats, add))
+    save_score(file, trip, beats)
   }
 
   if options.wav is none and options.svg is none { print_bumps(trip, beats) }
@@ -71,6 +90,11 @@ fn report(exit_code: u8, message: Str) -> u8 {
 }
 
 fn main() -> u8 {
+  // Every change to a file is one of the saves that `write_outputs` checks.
+  claim never uses files except [files.read, save_sound, save_score]
+  claim never uses files except [files.read, write_outputs]
+  claim before write_outputs(given, _) { io.read_text(given.voyage.path(), _) returned _ }
+
   options = cli.read<Options>("hammock") catch e { return cli.report(e) }
   text = io.read_text(options.voyage.path()) catch e { return report(2, "{e}") }
   trip = voyage.parse(text) catch e { return report(1, "{e}") }

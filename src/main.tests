@@ -1,5 +1,5 @@
 // These tests run the real main on a simulated machine.
-import server/scenarios { CommandResult, read_file, read_file_bytes, run_command }
+import server/scenarios { CommandResult, read_file, read_file_bytes, run_command, write_file }
 
 const trio = "deck Ana C4~100 | Bia E4~100 | G4~100\n0:01 log >>\n"
 const calm = "deck C4~100\n"
@@ -68,5 +68,31 @@ test "it saves the score, but never over the voyage or the sound" with scenarios
 
       expect read_file_bytes(name) is some(bytes) and bytes.starts_with("RIFF")
     }
+  })
+}
+
+test "a mistake in the voyage, or an output that is the voyage, saves nothing" with scenarios {
+  with_tool(() => {
+    write_file("a.wav", "old")
+    expect run_command("bad --wav a.wav --svg a.svg").exit_code == 1
+    expect run_command("calm --wav a.wav --svg calm").exit_code == 2
+    expect read_file("a.wav") == "old" and read_file("a.svg") is none
+  })
+}
+
+test "a score that exists is replaced, all or nothing" with scenarios {
+  with_tool(() => {
+    write_file("a.svg", "old")
+    scenarios.check_all_or_nothing("calm --svg a.svg")
+  })
+}
+
+test "a full disk leaves the old sound, and no score is saved after it" with scenarios {
+  with_tool(() => {
+    write_file("a.wav", "old")
+    scenarios.main_host().edit_disk(disk => { disk.free_bytes = 500_000 })
+    expect run_command("calm --wav a.wav --svg a.svg").exit_code == 3
+    expect read_file("a.wav") == "old" and read_file("a.svg") is none
+    expect run_command("calm --svg a.svg") == CommandResult {}
   })
 }

@@ -69,6 +69,15 @@ test "a mistake is reported with its line" {
   expect complaint(text).first_bytes(start.size) == start
 }
 
+test "blank lines and comments count toward a mistake's line, and the first mistake is reported" {
+  var lines: List<Text> = example.lines().map(line => "{line}")
+  index = each(0..=lines.size)
+  lines.insert(index, "storm")
+  text = (lines + ["squall"]).join(each("\n", "\r\n"))
+  expect complaint(text)
+    == "line {index + 1}: expected title, engine, deck or a time such as 0:30, but found 'storm'"
+}
+
 test "a time goes to the nearest beat" {
   expect ["0:00", "0:00.06", "0:00.07", "0:00.999", "359:59"].filter_map(time => parse_time(time))
     == [0, 0, 1, 8, 172_792]

@@ -23,3 +23,22 @@ test "$(grep -c "class='gold'" crowd.svg)" -eq "$("$PROGRAM" crowd.txt | wc -l)"
 # The last time that a voyage can name.
 printf 'deck C4~100 | E4~100\n359:59 log >>\n' > late.txt
 "$PROGRAM" late.txt | grep -q '^359:59.250  C4 | E4$'
+
+exits_with() {
+  expected=$1
+  shift
+  code=0
+  "$PROGRAM" "$@" 2> complaint || code=$?
+  test "$code" -eq "$expected"
+}
+
+# The voyage isn't written over through a link, whichever of the two names is the link.
+cp voyage.txt original.txt
+ln -s voyage.txt soft
+ln voyage.txt hard
+for option in --wav --svg; do
+  exits_with 2 voyage.txt "$option" soft
+  exits_with 2 voyage.txt "$option" hard
+  exits_with 2 soft "$option" voyage.txt
+done
+cmp voyage.txt original.txt
