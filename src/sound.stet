@@ -23,6 +23,8 @@ fn pan(place: Int, sleeper_count: Int) -> Stereo {
 }
 
 fn strike_all(edit chimes: [Chime], bumps: [Bump]) {
+  claim Chime.strike.calls.size == 2 * bumps.size
+
   if bumps.is_empty() { return }
 
   slopes = voices.Slopes(chimes)
@@ -34,6 +36,11 @@ fn strike_all(edit chimes: [Chime], bumps: [Bump]) {
 
 // Passes each beat's samples to `hear`, in order. A bump starts on the first sample of its beat.
 fn mix<E>(trip: Voyage, beats: [Beat], hear: fn([Stereo]) fails E) {
+  // However long the piece or thick the chord, there are two strikes for each bump.
+  claim if succeeds {
+    Chime.strike.calls.size == 2 * beats.sum(beat => beat.bumps.size)
+  }
+
   engine_hertz = pitch.hertz(trip.engine)
   closing_samples = river.closing_beats * samples_per_beat
   var chimes = trip.sleepers.map(sleeper => Chime(sleeper.voice, sleeper.key))

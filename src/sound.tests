@@ -122,6 +122,13 @@ test "bumps in one beat are a chord, which runs from the bow on the left to the 
   expect on_left[0] > 2.0 * on_right[0] and on_right[3] > 2.0 * on_left[3]
 }
 
+test "when a dozen sleepers bump at once, every note rings" {
+  names = ["C5", "C#5", "D5", "D#5", "E5", "F5", "F#5", "G5", "G#5", "A5", "A#5", "B5"]
+  trip = voyage.parse("deck {names.map(name => "{name}~100").join("|")}")
+  samples = mono(trip, beats_with(List.filled_by(6, pair => (2, Size(2 * pair), 0))))
+  for sleeper in trip.sleepers { expect note_level(samples, 2, sleeper.key) > 0.3 }
+}
+
 test "both notes of the faintest bump ring at nearly half the hardest's" {
   faint = mono(voyage.parse(trio), beats_with([(2, 1, 0)]))
   hard = mono(voyage.parse(trio), beats_with([(2, 1, 9 * deck.gap)]))

@@ -21,6 +21,13 @@ test "each voice is loudest at its own pitch" {
   }
 }
 
+test "an overtone that's too high for the file doesn't fold back as a wrong note" {
+  var chime = Chime(:marimba, 108)
+  chime.strike_alone(1.0)
+  folded = F64(sample_rate) - 9.9 * pitch.hertz(108)
+  expect level_at(next_samples(edit chime, 2400), folded) < 0.01
+}
+
 test "a chime is silent until it's struck, and again in the end" {
   var chime = Chime(each(Voice.all), each(21, 108))
   expect chime.is_silent()

@@ -6,7 +6,7 @@ import pathlib
 import re
 import subprocess
 
-from score import COLUMN, Score, seconds
+from score import COLUMN, Score, outline, seconds
 
 TOP = pathlib.Path(__file__).resolve().parent.parent
 VOYAGES = {
@@ -24,6 +24,19 @@ def check_page(score, columns):
     assert all(upper.bottom < lower.top for upper, lower in zip(score.panels, score.panels[1:]))
     assert score.starts == list(range(0, int(max(columns)) + 1, 30)), score.starts
     assert list(columns) == [beat / 8 for beat in range(len(columns))]
+
+
+def check_water_fills_the_panels(score):
+    rows = score.root.find(".//*[@id='water']")
+
+    def corner_ys(row):
+        course = score.root.find(f".//*[@id='{row.get('href')[1:]}']")
+        tiles = [outline(tile) for path in course for tile in path.get("d").split("z")]
+        return [float(row.get("y")) + y for tile in tiles for _, y in tile]
+
+    # A row is one tile thick, and even where it waves inward, the outermost reaches the shore.
+    assert max(corner_ys(rows[0])) - COLUMN < 1
+    assert min(corner_ys(rows[-1])) + COLUMN > score.panels[0].bottom - score.panels[0].top - 1
 
 
 def hue(fill):
@@ -82,7 +95,7 @@ def check_nothing_covers_gold(score):
 
 
 def check_only_gold_is_golden(score):
-    paint = re.search(r"\.gold \{ fill: url\(#(\w+)\)", score.root.find("{*}style").text)[1]
+    paint = re.search(r"\.gold \{ fill: url\(#(\w+)\)", score.style)[1]
     stops = [bytes.fromhex(stop.get("stop-color")[1:]) for stop in score.root.find(f".//*[@id='{paint}']")]
     assert stops and all(35 <= 360 * colorsys.rgb_to_hsv(*stop)[0] <= 60 for stop in stops)
     assert not any(35 <= hue(tile.fill) <= 60 for tile in score.all("ribbon"))
@@ -114,6 +127,7 @@ for title, voyage in VOYAGES.items():
     score = Score("score.svg")
     columns = score.columns()
     check_page(score, columns)
+    check_water_fills_the_panels(score)
     check_gold(score, columns, listed)
     check_nothing_covers_gold(score)
     check_only_gold_is_golden(score)

@@ -7,6 +7,7 @@ import xml.etree.ElementTree as xml
 PIXELS_PER_SECOND = 96
 COLUMN = PIXELS_PER_SECOND / 8
 KNOWN_ATTRIBUTES = set("class transform x y width height d cx cy r fill stroke stroke-width".split())
+KNOWN_STYLES = set("font font-size font-style text-anchor fill stroke stroke-width stroke-linejoin".split())
 
 
 @dataclasses.dataclass
@@ -68,6 +69,7 @@ def painted(group, x, y):
 def kind_and_points(tag, element, group):
     x, y, width, height, cx, cy = (float(element.get(name, 0)) for name in "x y width height cx cy".split())
     if tag == "svg":
+        assert [child.get("href") for child in element] == ["#water"]
         return "water", box(x, y, width, height)
     if tag == "rect":
         return element.get("class", "ground"), box(x, y, width, height)
@@ -83,6 +85,8 @@ def kind_and_points(tag, element, group):
 class Score:
     def __init__(self, path):
         self.root = xml.parse(path).getroot()
+        self.style = self.root.find("{*}style").text
+        assert set(re.findall(r"([\w-]+):", self.style)) <= KNOWN_STYLES, self.style
         self.page = Shape("page", box(*map(float, self.root.get("viewBox").split())), "", None)
         self.shapes = list(painted(self.root, 0, 0))
         self.panels = self.all("water")
