@@ -49,19 +49,36 @@ In a browser, point at a tile to see its time and its two sleepers.
 
 ## What's proved, and what's tested
 
-**Proved,** for every deck and whatever the river does:
-- Only neighbors who touch bump. In each eighth of a second, every two who touch have exactly one
-  bump, and nobody has passed through a neighbor.
-- Left alone, the deck keeps losing energy until everyone hangs still, and it always gets there.
+**Proved,** for every deck and whatever the river does. Each line also says where its proof stops.
+- Only neighbors who touch bump. At the end of each eighth of a second, every two who touch have
+  exactly one bump, and nobody has passed through a neighbor. Nothing is looked at in between.
+- No collision goes without its bump. In one step of the deck, two whose swings meet are left
+  touching, and whoever touches nobody swings as if alone. How fast that swing is, is only tested.
+- A bump loses none of its shove, and two who run into each other trade speeds if neither touches a
+  third. That a shove reaches the far end of the row is only tested.
+- Left alone, the deck keeps losing energy until everyone hangs still, and it always gets there. The
+  piece has all of that settling, and then four seconds with everyone at rest. The sound, the score
+  and the list are each given the whole piece. How long settling takes is only tested.
 - Each bump is given one gold tile in its column, between its two ribbons, and no two of a column's
-  gold tiles overlap.
+  gold tiles overlap. Each ribbon stays inside its panel, no panel covers another, and the page is
+  tall enough for all of them. That's about the positions. Writing them as SVG is only tested.
+- The mix makes two strikes for each bump. Whose notes they are, and when, is only tested.
+- Only saving the sound and saving the score can change a file, and neither starts until the file
+  system has said that its output isn't the voyage. That each then writes just that output is only
+  tested. Another program could still swap the files between the check and the save.
 
 **Only tested:**
-- That the SVG shows those tiles, each in the right column.
-- All of the sound: that a bump rings both notes on its moment, even a faint one, and that nothing
-  else starts a note. One test finds the strikes in the sample's WAV, and compares them with the gold
-  tiles in its SVG to the millisecond.
-- That longer ropes swing more slowly, that shoves travel, and that settling takes under ten minutes.
-- The river's waves, reading the notation, and that the voyage is never written over.
+- What the SVG shows. Six scores are read back by where things lie on the page. Each gold tile is at
+  its bump's time by the clock above it, is between the ribbons that have its sleepers' names, and
+  has no other shape painted over it. No test renders the picture, or measures its lettering.
+- How it sounds: that a bump rings both notes on its moment, even a faint one or one in a chord, that
+  sleepers who share a pitch don't cancel each other, and that the bow is on the left. One test finds
+  the strikes in both channels of the sample's WAV, and compares them with the gold tiles in its SVG
+  to the millisecond. These are measurements, and can't say whether an ear picks a faint bump out of
+  a loud peal.
+- That a longer rope swings more slowly, for every length, and that settling takes under ten minutes.
+- The river's waves, and that a line changes no bump before its time.
+- Reading the notation, the line that a mistake is reported with, and that a save is all or nothing.
 
 **Checked at run time:** that no number overflows, no sample clips, and the piece fits in a WAV file.
+The proofs are about runs that pass those checks.
