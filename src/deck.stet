@@ -125,13 +125,7 @@ fn swing_all(edit row: [Hammock], drowsiness: Drowsiness) {
     total_energy(row) < total_energy(old row)
   }
 
-  for i in 0..row.size {
-    invariant if any j in 0..i { not (old row)[j].is_still() } {
-      total_energy(row) < total_energy(old row)
-    }
-
-    row[i] = row[i].swung(drowsiness)
-  }
+  for i in 0..row.size { row[i] = row[i].swung(drowsiness) }
 }
 
 // Whether the hammocks at `left` and `left + 1` have met, or would have passed through each other.
@@ -156,10 +150,8 @@ fn stop_at_neighbors(edit row: [Hammock]) {
 
   for i in 1..row.size {
     invariant every j in 1..i { row[j].offset >= min(row[j - 1].offset - gap, 0) }
-    invariant every j in 0..row.size {
-      if has_met(old row, j) { has_met(row, j) }
-    }
 
+    // Whoever is stopped here isn't past their place of rest, so the second pass leaves them there.
     invariant every j in 0..row.size {
       row[j] == (old row)[j] or (j < i and row[j].offset <= 0 and has_met(row, j - 1))
     }
@@ -176,13 +168,6 @@ fn stop_at_neighbors(edit row: [Hammock]) {
 
     // The first pass stopped those who swung toward the bow, so this one leaves each pair apart.
     invariant every j in i..row.size { row[j - 1].offset - row[j].offset <= gap }
-    invariant every j in 0..row.size {
-      if has_met(old row, j) { has_met(row, j) }
-    }
-
-    invariant every j in 0..row.size {
-      row[j] == (old row)[j] or has_met(row, j - 1) or has_met(row, j)
-    }
 
     limit = max(row[i].offset + gap, 0)
     if row[i - 1].offset > limit {
@@ -232,19 +217,13 @@ fn collide(edit row: [Hammock]) -> Beat {
       }
     }
 
-    invariant row.sum(hammock => hammock.speed) == (old row).sum(hammock => hammock.speed)
     invariant every j in 0..row.size {
       row[j] == (old row)[j] or (j < right and touches_a_neighbor(offsets, j))
-    }
-
-    invariant every j in 0..right - 1 {
-      if is_lone_touch(offsets, j) { has_parted(old row, row, j) }
     }
 
     left = right - 1
     if offsets[left] - offsets[right] != gap { continue }
 
-    prove row[right] == (old row)[right]
     prove if is_lone_touch(offsets, left) { row[left] == (old row)[left] }
     left_speed = row[left].speed
     right_speed = row[right].speed

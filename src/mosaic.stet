@@ -55,8 +55,8 @@ proof fn outer_ribbons_are_outermost(offsets: [Int]) {
       <= layout.exact_y(place, offset)
       <= layout.exact_y(offsets.size - 1, offsets[offsets.size - 1])
   } by {
-    layout.ribbons_keep_their_order(offsets, 0, place)
-    layout.ribbons_keep_their_order(offsets, place, offsets.size - 1)
+    layout.ribbons_keep_their_order(offsets, 0, place)                 // It's below the bow's.
+    layout.ribbons_keep_their_order(offsets, place, offsets.size - 1)  // It's above the stern's.
   }
 }
 
