@@ -69,6 +69,58 @@ test "on a deck in unison, every bump makes the note swell" {
   }
 }
 
+// The sound of one beat, in a piece with a bump at each (beat, left, force).
+fn heard_in(beat: Size, trip: Voyage, bumps: [(Int, Size, Int)]) -> List<Stereo> {
+  var beats = List.filled(beat + 1 + river.closing_beats, Beat { offsets: [], bumps: [] })
+  for (at, left, force) in bumps { beats[at].bumps.push(Bump { left, force }) }
+
+  var at = 0
+  mix(trip, beats, block => {
+    if at == beat { fail Heard { block: copy block } }
+    at += 1
+  }) catch Heard(heard) {
+    return heard.block
+  }
+
+  panic("the beat is in the piece")
+}
+
+// Stops the mix, so that a test needn't wait for the closing seconds.
+type Heard { block: List<Stereo> }
+
+// A note's power in both ears together.
+fn note_power(block: [Stereo], key: Key) -> F64 {
+  level_at(block.map(sample => sample.left), pitch.hertz(key)).powi(2)
+    + level_at(block.map(sample => sample.right), pitch.hertz(key)).powi(2)
+}
+
+fn power(block: [Stereo]) -> F64 {
+  var sum = 0.0
+  for sample in block { sum += sample.left.powi(2) + sample.right.powi(2) }
+  sum
+}
+
+test "the engine doesn't cancel the note of a sleeper who shares its pitch" {
+  trip = voyage.parse("deck D2~100 | A4~100")
+  at: Size = each(16..24)
+  expect note_power(heard_in(at, trip, [(at, 0, 0)]), 38) > note_power(heard_in(at, trip, []), 38)
+}
+
+test "a gong's overtones don't cancel a bump with the sleeper an octave above" {
+  trip = voyage.parse("engine E3\ndeck E3~100 gong | E4~100 marimba")
+  past: List<(Int, Size, Int)> = [
+    (8, 0, 72_997),
+    (8, 0, 72_351),
+    (9, 0, 28_978),
+    (13, 0, 15_294),
+    (16, 0, 45_725),
+  ]
+  without = heard_in(17, trip, past)
+  with_it = heard_in(17, trip, past + [(17, 0, 0)])
+  expect note_power(with_it, 64) > note_power(without, 64)
+  expect power(with_it) > power(without)
+}
+
 test "a knock isn't canceled by what's left of one in the beat before" {
   samples = mono(voyage.parse(trio), beats_with([(2, 0, each(0, 9999, deck.gap)), (3, 1, 0)]))
   expect level_at(samples[18_000..18_480], 1730.0) > 0.1
