@@ -1,3 +1,4 @@
+import random
 import ./listening { level_at }
 import ./pitch { Key }
 import ./voyage
@@ -119,6 +120,45 @@ test "a gong's overtones don't cancel a bump with the sleeper an octave above" {
   with_it = heard_in(17, trip, past + [(17, 0, 0)])
   expect note_power(with_it, 64) > note_power(without, 64)
   expect power(with_it) > power(without)
+}
+
+// Three sleepers within two octaves of the engine. Half of their notes are among its overtones.
+fn draw_trio(edit rng: random.Rng) -> Voyage {
+  engine = Key(rng.between(21, 84))
+  sleepers = List.filled_by(3, _ => {
+    step = if rng.below(2) == 0 { [0, 12, 19, 24][rng.below(4)] } else { rng.below(25) }
+    voice = voyage.Voice.all[rng.below(3)]
+    voyage.Sleeper { label: "", key: Key(engine + step), rope: 100, voice }
+  })
+
+  Voyage { title: "", engine, sleepers, rockings: [] }
+}
+
+// Below C3, two keys can be under 8 Hz apart, and one beat is too short to measure them separately.
+const lowest_measurable_key = 48
+
+test "whatever is sounding, the faintest bump makes it louder, and each of its notes too" (
+  seed: u64,
+) {
+  set_time_limit(120s)
+  var rng = random.new(seed)
+  trip = draw_trio(edit rng)
+  past = List.filled_by(
+    rng.below(6),
+    _ => (Int(rng.below(8)), Size(rng.below(2)), Int(rng.below(deck.gap))),
+  )
+  for at in 8..12 {
+    without = heard_in(at, trip, past)
+    for left in 0..2 {
+      with_it = heard_in(at, trip, past + [(at, left, 0)])
+      expect power(with_it) > power(without)
+      for sleeper in trip.sleepers[left..left + 2] {
+        if sleeper.key >= lowest_measurable_key {
+          expect note_power(with_it, sleeper.key) > note_power(without, sleeper.key)
+        }
+      }
+    }
+  }
 }
 
 test "a knock isn't canceled by what's left of one in the beat before" {
