@@ -18,7 +18,8 @@
 
 ## Other rules
 - Bumps of different pairs in the same beat sound together, as a chord.
-- Sleepers who share a pitch, or are octaves apart, add to each other's sound when they're bumped.
+- A bump adds to whatever is sounding, even where its notes meet another sleeper's, an overtone or
+  the engine. Notes that are close in pitch still waver against each other as they ring.
 - A harder bump is louder, but the faintest still rings at nearly half the hardest.
 - The river's lines may be in any order, and a time goes to the nearest beat. Causes that overlap add
   up, but only to twice the push of the hardest log.

@@ -2,14 +2,12 @@
 import math { pi }
 import ./deck { Beat, Bump }
 import ./river
-import ./voices { Chime, sample_rate }
+import ./voices { Chime, Engine, sample_rate }
 import ./pitch
 import ./voyage { Voyage }
 
 const samples_per_beat = sample_rate / deck.beats_per_second
 const bytes_per_sample = 4  // Two channels of 16 bits.
-const engine_level = 0.17
-const engine_start_seconds = 2.0
 
 // The faintest touch still rings at nearly half the hardest, so that it is heard over the engine.
 fn loudness(force: Int) -> F64 { 1.0 - 0.55 * (-F64(force) / (0.3 * F64(deck.gap))).exp() }
@@ -22,15 +20,15 @@ fn pan(place: Int, sleeper_count: Int) -> Stereo {
   Stereo { left: angle.cos(), right: angle.sin() }
 }
 
-fn strike_all(edit chimes: [Chime], bumps: [Bump]) {
+fn strike_all(edit chimes: [Chime], bumps: [Bump], engine: Engine, time: F64) {
   claim Chime.strike.calls.size == 2 * bumps.size
 
   if bumps.is_empty() { return }
 
-  slopes = voices.Slopes(chimes)
+  var din = voices.Din(chimes, engine, time)
   for bump in bumps {
-    chimes[bump.left].strike(loudness(bump.force), slopes)
-    chimes[bump.left + 1].strike(loudness(bump.force), slopes)
+    chimes[bump.left].strike(loudness(bump.force), edit din)
+    chimes[bump.left + 1].strike(loudness(bump.force), edit din)
   }
 }
 
@@ -41,16 +39,15 @@ fn mix<E>(trip: Voyage, beats: [Beat], hear: fn([Stereo]) fails E) {
     Chime.strike.calls.size == 2 * beats.sum(beat => beat.bumps.size)
   }
 
-  engine_hertz = pitch.hertz(trip.engine)
+  engine = Engine { hertz: pitch.hertz(trip.engine) }
   closing_samples = river.closing_beats * samples_per_beat
   var chimes = trip.sleepers.map(sleeper => Chime(sleeper.voice, sleeper.key))
   var solo = List.filled(samples_per_beat, 0.0)
   var block = List.filled(samples_per_beat, Stereo { left: 0.0, right: 0.0 })
   for at, beat in beats {
-    strike_all(edit chimes, beat.bumps)
+    strike_all(edit chimes, beat.bumps, engine, F64(at) / F64(deck.beats_per_second))
     for i, edit sample in block {
-      time = F64(at * samples_per_beat + i) / F64(sample_rate)
-      hum = engine_level * min(time / engine_start_seconds, 1.0) * voices.drone(engine_hertz, time)
+      hum = engine.drone(F64(at * samples_per_beat + i) / F64(sample_rate))
       sample = Stereo { left: hum, right: hum }
     }
 

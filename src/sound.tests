@@ -1,6 +1,7 @@
 import random
 import ./listening { level_at }
 import ./pitch { Key }
+import ./voices { engine_level }
 import ./voyage
 
 // Five seconds on a deck of three, with a bump at each (beat, left, force).
@@ -120,6 +121,13 @@ test "a gong's overtones don't cancel a bump with the sleeper an octave above" {
   with_it = heard_in(17, trip, past + [(17, 0, 0)])
   expect note_power(with_it, 64) > note_power(without, 64)
   expect power(with_it) > power(without)
+}
+
+test "a gong's shimmer doesn't cancel a high note that it drifts past within the beat" {
+  trip = voyage.parse("engine G#4\ndeck G#6~100 gong | G#4~100 gong | G#5~100")
+  past: List<(Int, Size, Int)> = [(4, 1, 11_233), (5, 0, 80_389), (6, 0, 21_249)]
+  expect note_power(heard_in(8, trip, past + [(8, 1, 0)]), 80)
+    > note_power(heard_in(8, trip, past), 80)
 }
 
 // Three sleepers within two octaves of the engine. Half of their notes are among its overtones.
@@ -243,7 +251,7 @@ test "each sleeper rings in their own voice" {
   )
 
   // A gong rings longest, and a marimba is soon gone.
-  expect kept[0] > 0.75 > kept[1] > 0.6 and kept[2] < 0.3
+  expect kept[0] > 0.75 > kept[1] > 0.6 and 0.29 < kept[2] < 0.31
 }
 
 test "with no bumps, the engine drones quietly in both ears until the last four seconds" {

@@ -1,5 +1,6 @@
 // What a sleeper sounds like: a set of sine waves that ring when they're struck, and die away.
 import math { tau }
+import ./deck { beats_per_second }
 import ./pitch { Key }
 import ./voyage { Voice }
 
@@ -41,10 +42,14 @@ fn partials(voice: Voice) -> List<Partial> {
 // A point that circles the origin and spirals in. Its height is the sound.
 type Wave { x: F64 = 0.0, y: F64 = 0.0, turn_x: F64, turn_y: F64, level: F64, millihertz: Int }
 
+fn to_millihertz(hertz: F64) -> Int {
+  (1000.0 * hertz).round().to_int() else panic("a frequency is finite")
+}
+
 fn Wave.new(hertz: F64, level: F64, seconds: F64) -> Wave {
   angle = tau * hertz / F64(sample_rate)
   shrink = (-1.0 / (seconds * F64(sample_rate))).exp()
-  millihertz = (1000.0 * hertz).round().to_int() else panic("a frequency is finite")
+  millihertz = to_millihertz(hertz)
   Wave { turn_x: shrink * angle.cos(), turn_y: shrink * angle.sin(), level, millihertz }
 }
 
@@ -63,29 +68,56 @@ pub fn Chime.new(voice: Voice, key: Key) -> Chime {
   Chime { waves: tones + [Wave(1730.0, 0.2 * knock, 0.012), Wave(3370.0, 0.14 * knock, 0.006)] }
 }
 
-// How fast the whole deck's sound is rising at each frequency. Sleepers share a frequency when they
-// have one pitch or are octaves apart, and they all share the knock's.
-pub type Slopes { by_millihertz: Map<Int, F64> }
+// Everything that's sounding at one moment, as the sum of the waves' points at each frequency.
+pub type Din { by_millihertz: Map<Int, (F64, F64)> }
 
-pub fn Slopes.new(chimes: [Chime]) -> Slopes {
-  var by_millihertz = Map<Int, F64>()
+pub fn Din.new(chimes: [Chime], engine: Engine, time: F64) -> Din {
+  var din = Din { by_millihertz: Map() }
   for chime in chimes {
-    for wave in chime.waves { by_millihertz.get_or_insert(wave.millihertz, 0.0) += wave.x }
+    for wave in chime.waves { din.add(wave.millihertz, wave.x, wave.y) }
   }
 
-  Slopes { by_millihertz }
+  for tone in engine_tones {
+    angle = engine.angle(tone, time)
+    level = engine_volume(time) * tone.level
+    din.add(to_millihertz(tone.ratio * engine.hertz), level * angle.cos(), level * angle.sin())
+  }
+
+  din
+}
+
+fn Din.add(edit self, millihertz: Int, x: F64, y: F64) {
+  edit point = @by_millihertz.get_or_insert(millihertz, (0.0, 0.0))
+  point = (point.0 + x, point.1 + y)
+}
+
+// How fast the sound is rising around a frequency. A beat is too short to tell close frequencies
+// apart, so each wave counts by its mean x over the next beat, as it drifts against this frequency.
+fn Din.slope(self, millihertz: Int) -> F64 {
+  var slope = 0.0
+  for other, (x, y) in @by_millihertz {
+    drift = tau * F64(other - millihertz) / F64(1000 * beats_per_second)
+    slope += if other == millihertz {
+      x
+    } else {
+      (x * drift.sin() + y * (drift.cos() - 1.0)) / drift
+    }
+  }
+
+  slope
 }
 
 // Adds energy at each wave's frequency without moving its height, by pushing it the way that the
-// deck's sound is already going. A push the other way could cancel a wave that's still ringing,
-// whether in this chime or another, and the bump would be lost.
-pub fn Chime.strike(edit self, loudness: F64, slopes: Slopes) {
+// din is already going. A push the other way could cancel something that's still sounding, whether
+// in this chime, another or the engine, and the bump would be lost.
+pub fn Chime.strike(edit self, loudness: F64, edit din: Din) {
   for edit wave in @waves {
-    slope = slopes.by_millihertz.get(wave.millihertz) else panic("this chime is on the deck")
-    direction = if slope < 0.0 { -1.0 } else { 1.0 }
+    direction = if din.slope(wave.millihertz) < 0.0 { -1.0 } else { 1.0 }
     added = loudness * wave.level
     along = max(direction * wave.x, 0.0)
-    wave.x += direction * ((along * along + added * added).sqrt() - along)
+    push = direction * ((along * along + added * added).sqrt() - along)
+    wave.x += push
+    din.add(wave.millihertz, push, 0.0)
   }
 }
 
@@ -114,12 +146,35 @@ pub fn Chime.ring(edit self, edit samples: [F64]) {
   }
 }
 
-// The engine at a time in seconds: a low, reedy note that throbs four times a second.
-pub fn drone(hertz: F64, time: F64) -> F64 {
+// One of the engine's sine waves. It slips by `drift` radians a second against its multiple of the
+// note, and its level rises and falls by the share `throb`.
+data Tone { ratio: F64, drift: F64, level: F64, throb: F64 }
+
+const engine_tones = [
+  Tone { ratio: 1.0, drift: 0.0, level: 0.9, throb: 1.0 / 9.0 },
+  Tone { ratio: 2.0, drift: 0.9, level: 0.75 * 0.55, throb: 1.0 / 3.0 },
+  Tone { ratio: 3.0, drift: 0.0, level: 0.75 * 0.35, throb: 1.0 / 3.0 },
+  Tone { ratio: 4.0, drift: -1.3, level: 0.75 * 0.2, throb: 1.0 / 3.0 },
+]
+
+pub const engine_level = 0.17
+const engine_start_seconds = 2.0
+
+// A low, reedy note that throbs four times a second. Its times are in seconds.
+pub data Engine { hertz: F64 }
+
+fn Engine.angle(self, tone: Tone, time: F64) -> F64 {
+  (tau * tone.ratio * @hertz + tone.drift) * time
+}
+
+fn engine_volume(time: F64) -> F64 { engine_level * min(time / engine_start_seconds, 1.0) }
+
+pub fn Engine.drone(self, time: F64) -> F64 {
   throb = (tau * 4.0 * time).sin()
-  angle = tau * hertz * time
-  overtones = 0.55 * (2.0 * angle + 0.9 * time).sin()
-    + 0.35 * (3.0 * angle).sin()
-    + 0.2 * (4.0 * angle - 1.3 * time).sin()
-  (0.9 + 0.1 * throb) * angle.sin() + (0.75 + 0.25 * throb) * overtones
+  var sum = 0.0
+  for tone in engine_tones {
+    sum += tone.level * (1.0 + tone.throb * throb) * @angle(tone, time).sin()
+  }
+
+  engine_volume(time) * sum
 }

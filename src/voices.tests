@@ -1,7 +1,10 @@
 import ./listening { level_at }
 import ./pitch
 
-fn Chime.strike_alone(edit self, loudness: F64) { @strike(loudness, Slopes([self])) }
+fn Chime.strike_alone(edit self, loudness: F64) {
+  var din = Din([self], Engine { hertz: 55.0 }, 0.0)  // The engine hasn't started.
+  @strike(loudness, edit din)
+}
 
 fn next_samples(edit chime: Chime, count: Size) -> List<F64> {
   var samples = List.filled(count, 0.0)
@@ -48,6 +51,8 @@ test "striking a ringing chime never makes it quieter" (delay: u8) {
 }
 
 test "the engine drones on its note" {
-  samples = List.filled_by(sample_rate, at => drone(55.0, F64(at) / F64(sample_rate)))
+  engine = Engine { hertz: 55.0 }
+  samples =
+    List.filled_by(sample_rate, at => engine.drone(2.0 + F64(at) / F64(sample_rate)) / engine_level)
   expect level_at(samples, 55.0) > 0.8 and level_at(samples, 62.0) < 0.05
 }
