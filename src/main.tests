@@ -71,6 +71,18 @@ test "it saves the score, but never over the voyage or the sound" with scenarios
   })
 }
 
+test "one new file for both the sound and the score is refused before either is saved"
+    with scenarios {
+  with_tool(() => {
+    expect run_command("calm --wav new --svg {each("new", "./new")}") == CommandResult {
+      exit_code: 2,
+      stderr: "hammock: the sound and the score need a file each\n",
+    }
+
+    expect read_file_bytes("new") is none
+  })
+}
+
 test "a mistake in the voyage, or an output that is the voyage, saves nothing" with scenarios {
   with_tool(() => {
     write_file("a.wav", "old")
