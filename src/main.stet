@@ -40,6 +40,12 @@ fn is_same(first: cli.File?, second: cli.File?) -> Bool {
   first is some(a) and second is some(b) and io.is_same_file(a.path(), b.path())
 }
 
+// Whether two outputs are one file, or would make one.
+fn is_one_output(first: cli.File, second: cli.File) -> Bool {
+  if io.exists(first.path()) or io.exists(second.path()) { return is_same(first, second) }
+  io.is_within(first.path(), second.path()) and io.is_within(second.path(), first.path())
+}
+
 fn save_sound(file: cli.File, trip: Voyage, beats: [Beat]) {
   io.save_or_print(file.path(), add => sound.write_wav(trip, beats, add))
 }
@@ -71,13 +77,15 @@ fn write_outputs(options: Options, trip: Voyage) {
     fail Clash.over_voyage
   }
 
-  if is_same(options.wav, options.svg) { fail Clash.one_file_for_both }
+  if options.wav is some(wav) and options.svg is some(svg) and is_one_output(wav, svg) {
+    fail Clash.one_file_for_both
+  }
 
   beats = river.sail(trip)
   if options.wav is some(file) { save_sound(file, trip, beats) }
 
   if options.svg is some(file) {
-    // Two names for a new file only turn out to be the same once it exists.
+    // A link to a new file only turns out to be that file once it exists.
     if is_same(options.wav, file) { fail Clash.one_file_for_both }
     save_score(file, trip, beats)
   }

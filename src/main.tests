@@ -60,14 +60,12 @@ test "it saves the score, but never over the voyage or the sound" with scenarios
     expect read_file("a.svg") is some(svg) and svg.starts_with("<svg") and svg.ends_with("</svg>\n")
     expect run_command("calm --svg calm").exit_code == 2
     expect read_file("calm") == calm
-    for name in ["a.wav", "new.wav"] {
-      expect run_command("calm --wav {name} --svg ./{name}") == CommandResult {
-        exit_code: 2,
-        stderr: "hammock: the sound and the score need a file each\n",
-      }
-
-      expect read_file_bytes(name) is some(bytes) and bytes.starts_with("RIFF")
+    expect run_command("calm --wav a.wav --svg ./a.wav") == CommandResult {
+      exit_code: 2,
+      stderr: "hammock: the sound and the score need a file each\n",
     }
+
+    expect read_file_bytes("a.wav") is some(bytes) and bytes.starts_with("RIFF")
   })
 }
 

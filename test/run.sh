@@ -13,6 +13,10 @@ grep -q 'C4 | E4' bumps
 cmp a.wav b.wav
 cmp a.svg b.svg
 
+# Either output can be a pipe.
+"$PROGRAM" voyage.txt --wav /dev/fd/3 --svg c.svg 3>&1 > /dev/null | cmp a.wav
+"$PROGRAM" voyage.txt --wav c.wav --svg /dev/fd/3 3>&1 > /dev/null | cmp a.svg
+
 # A crowded deck, with the shortest and longest ropes and the lowest and highest notes.
 printf 'deck A0~1000' > crowd.txt
 for rope in $(seq 10 5 500); do printf ' | C8~%s gong' "$rope"; done >> crowd.txt
@@ -42,3 +46,8 @@ for option in --wav --svg; do
   exits_with 2 soft "$option" voyage.txt
 done
 cmp voyage.txt original.txt
+
+# The score isn't written over the sound through a link that only leads somewhere once it's saved.
+ln -s new.wav ahead
+exits_with 2 voyage.txt --wav new.wav --svg ahead
+cmp a.wav new.wav
