@@ -70,3 +70,12 @@ test "names and titles can't become markup" {
   expect svg.contains("&lt;b&gt;&amp;") and svg.contains("log &lt;&lt;")
   expect not svg.contains("<b>") and not svg.contains("<i>")
 }
+
+// The widths are those of DejaVu Serif.
+test "a name and a title in capitals are on the page" {
+  title = "THE NIGHT BOAT FROM MANAUS TO PARINTINS AND HOME AGAIN BY MOONLIGHT"
+  svg = draw(voyage.parse("title {title}\ndeck DONA MARIA DA CONCEIÇÃO MOURA D3~220"))
+  left = attribute(svg.split_text("<text class='title'")[1], "x")
+  expect left + attribute(svg.split_text("<text class='name'")[1], "x") >= 626
+  expect left + 3495 <= attribute(svg.split_text("<rect")[1], "width")
+}
