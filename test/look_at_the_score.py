@@ -6,6 +6,7 @@ import pathlib
 import re
 import subprocess
 
+import lettering
 from score import COLUMN, Score, outline, seconds
 
 TOP = pathlib.Path(__file__).resolve().parent.parent
@@ -117,14 +118,23 @@ def check_words(score, columns, voyage, listed):
     assert (int(sleepers), int(bumps), seconds(length)) == (len(labels), len(listed), len(columns) // 8)
 
 
-for title, voyage in VOYAGES.items():
-    print(title, flush=True)
+def check_lettering(score):
+    for text in score.lettering():
+        assert score.page.holds(text), ("it's off the page", text.kind, text.words)
+
+
+def draw(voyage):
+    """Gives a voyage's score, and its list of bumps."""
     pathlib.Path("voyage.txt").write_text(voyage, "utf-8")
     command = [os.environ["PROGRAM"], "voyage.txt"]
-    listed = subprocess.check_output(command, encoding="utf-8").splitlines()
-    assert listed or title == "calm"
     subprocess.run(command + ["--svg", "score.svg"], check=True)
-    score = Score("score.svg")
+    return Score("score.svg"), subprocess.check_output(command, encoding="utf-8").splitlines()
+
+
+for title, voyage in VOYAGES.items():
+    print(title, flush=True)
+    score, listed = draw(voyage)
+    assert listed or title == "calm"
     columns = score.columns()
     check_page(score, columns)
     check_water_fills_the_panels(score)
@@ -132,3 +142,9 @@ for title, voyage in VOYAGES.items():
     check_nothing_covers_gold(score)
     check_only_gold_is_golden(score)
     check_words(score, columns, voyage, listed)
+    check_lettering(score)
+
+# No words are wider than a run of their widest letter. A / | or ~ means something in a voyage.
+for letter in sorted(set(lettering.WIDTHS) - set(" /|~")):
+    score, _ = draw(f"title {letter * 200}\ndeck {letter * 200} C4~100")
+    check_lettering(score)

@@ -4,6 +4,8 @@ import dataclasses
 import re
 import xml.etree.ElementTree as xml
 
+import lettering
+
 PIXELS_PER_SECOND = 96
 COLUMN = PIXELS_PER_SECOND / 8
 KNOWN_ATTRIBUTES = set("class transform x y width height d cx cy r fill stroke stroke-width".split())
@@ -101,6 +103,17 @@ class Score:
 
     def all(self, kind):
         return [shape for shape in self.shapes if shape.kind == kind]
+
+    def lettering(self):
+        """Yields the box that each piece of lettering fills."""
+        usual_size = re.search(r"text \{ font: (\d+)px", self.style)[1]
+        for text in self.shapes:
+            if text.kind in ("title", "summary", "name", "clock", "river"):
+                rules = "".join(re.findall(rf"\.{text.kind} \{{(.*)\}}", self.style))
+                [size] = map(int, re.findall(r"font-size: (\d+)px", rules) or [usual_size])
+                width = lettering.width(text.words, size)
+                left = text.left - width if "text-anchor: end" in rules else text.left
+                yield Shape(text.kind, box(left, text.top - 0.8 * size, width, size), text.words, None)
 
     def labeled_ticks(self, kind):
         """Yields each label of this kind, after the tick that stands just to its left."""
