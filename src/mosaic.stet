@@ -15,7 +15,7 @@ const panel_width = beats_per_panel * column_width
 // Water shows along a ribbon's borders, so a near miss doesn't look like a touch without its gold.
 const tile_height = ribbon_width - 4
 
-const left_margin = 110
+const left_margin = 70
 const right_margin = 220  // A mark at the very end of a panel is written here.
 const heading_height = 250
 const shore = 40           // The water beyond the widest swing.
@@ -35,6 +35,23 @@ const ribbon_colors = [
 fn ribbon_color(place: Int, lighter: Int) -> Text {
   (hue, saturation, lightness) = ribbon_colors[place % ribbon_colors.size]
   "hsl({hue},{saturation}%,{lightness + lighter}%)"
+}
+
+const text_size = 28
+const title_size = 76
+
+// The most that a character takes in the score's fonts, in hundredths of their size.
+fn widest(char: Char) -> Int {
+  match char {
+    'm' | 'w' | 'M' | 'W' => 105
+    'a'..='z' | '0'..='9' | ' ' => 65
+    'A'..='Z' => 90
+    else => 125
+  }
+}
+
+fn room_for(words: Str, font_size: Int) -> Int {
+  (font_size * words.char_list().sum(char => widest(char))).ceil_div(100)
 }
 
 // What all panels have in common. `top` is the y of a panel's upper edge, as `ribbon_y` measures
@@ -70,9 +87,9 @@ fn frame_for(trip: Voyage, beats: [Beat]) -> Frame {
   last = trip.sleepers.size - 1
   highest = beats.map(beat => ribbon_y(0, beat.offsets[0])).min() else 0
   lowest = beats.map(beat => ribbon_y(last, beat.offsets[last])).max() else 0
-  longest_label = trip.sleepers.map(sleeper => sleeper.label.char_count()).max() else 0
+  widest_label = trip.sleepers.map(sleeper => room_for(sleeper.label, text_size)).max() else 0
   Frame {
-    left: left_margin + 17 * longest_label,
+    left: left_margin + widest_label,
     top: highest - shore,
     height: lowest - highest + 2 * shore,
   }
@@ -104,7 +121,7 @@ fn text(class: Str, x: Int, y: Int, words: Str) -> Text {
 }
 
 fn opening(trip: Voyage, beats: [Beat], frame: Frame) -> Text {
-  width = frame.left + max(panel_width, 46 * trip.title.char_count()) + right_margin
+  width = frame.left + max(panel_width, room_for(trip.title, title_size)) + right_margin
   height = page_height(frame, beats.size)
   sleepers = trip.sleepers.size.with_noun("sleeper", "sleepers")
   bumps = beats.sum(beat => beat.bumps.size).with_noun("bump", "bumps")
@@ -112,8 +129,8 @@ fn opening(trip: Voyage, beats: [Beat], frame: Frame) -> Text {
   """
     <svg xmlns='http://www.w3.org/2000/svg' viewBox='0 0 {width} {height}'>
     <style>
-    text \{ font: 28px Georgia, 'DejaVu Serif', serif; fill: #c4b393 }
-    .title \{ font-size: 76px; fill: #eadfc6 }
+    text \{ font: {text_size}px Georgia, 'DejaVu Serif', serif; fill: #c4b393 }
+    .title \{ font-size: {title_size}px; fill: #eadfc6 }
     .name \{ text-anchor: end; fill: #eadfc6 }
     .river \{ font-style: italic }
     .ribbon \{ stroke: #0b0b0d; stroke-width: 1.6; stroke-linejoin: round }
