@@ -79,3 +79,9 @@ test "a name and a title in capitals are on the page" {
   expect left + attribute(svg.split_text("<text class='name'")[1], "x") >= 626
   expect left + 3495 <= attribute(svg.split_text("<rect")[1], "width")
 }
+
+test "three things that rock the boat at once are written in three places" {
+  svg = draw(voyage.parse("deck C4~100\n0:02 log >>>\n0:02 roll >\n0:02 wake <<"))
+  marks = svg.split_text("<text class='river'")[1..].map(mark => attribute(mark, "y"))
+  expect marks.size == 3 and Set.of(marks).size == 3
+}
