@@ -3,6 +3,7 @@
 import colorsys
 import os
 import pathlib
+import random
 import re
 import subprocess
 
@@ -119,8 +120,11 @@ def check_words(score, columns, voyage, listed):
 
 
 def check_lettering(score):
+    laid = list(score.panels)
     for text in score.lettering():
         assert score.page.holds(text), ("it's off the page", text.kind, text.words)
+        assert not any(text.overlaps(other) for other in laid), ("it's over something", text.kind, text.words)
+        laid.append(text)
 
 
 def draw(voyage):
@@ -148,3 +152,14 @@ for title, voyage in VOYAGES.items():
 for letter in sorted(set(lettering.WIDTHS) - set(" /|~")):
     score, _ = draw(f"title {letter * 200}\ndeck {letter * 200} C4~100")
     check_lettering(score)
+
+# Rivers from quiet to crowded, around the end of the first panel.
+dice = random.Random(1)
+for count in range(1, 41):
+    voyage = "deck C4~100\n"
+    for _ in range(count):
+        time = 25 + dice.randrange(80) / 8
+        voyage += f"0:{time:.3f} {dice.choice(['log', 'roll', 'wake', 'barge'])} {'>' * dice.randint(1, 5)}\n"
+    score, listed = draw(voyage)
+    check_lettering(score)
+    check_words(score, score.columns(), voyage, listed)
