@@ -16,10 +16,14 @@ const panel_width = beats_per_panel * column_width
 const tile_height = ribbon_width - 4
 
 const left_margin = 70
-const right_margin = 220  // A mark at the very end of a panel is written here.
 const heading_height = 250
-const shore = 40           // The water beyond the widest swing.
-const panel_spacing = 130  // Room for the river's marks below one panel, and the next one's clock.
+const shore = 40         // The water beyond the widest swing.
+const clock_height = 66  // Between the river's marks below one panel, and the next panel.
+
+// The widest of the river's marks is "barge >>>>>", with its tick.
+const mark_width = 220
+const mark_height = 32
+const right_margin = mark_width  // A mark at the very end of a panel is written here.
 
 // Each ribbon's hue, saturation and lightness. None can be taken for gold.
 const ribbon_colors = [
@@ -56,7 +60,7 @@ fn room_for(words: Str, font_size: Int) -> Int {
 
 // What all panels have in common. `top` is the y of a panel's upper edge, as `ribbon_y` measures
 // it.
-data Frame { left: Int, top: Int, height: Int }
+data Frame { left: Int, top: Int, height: Int, mark_lines: Size }
 
 // Whether each ribbon is inside the panel, with water to spare. So are the gold tiles between them.
 spec fn Frame.holds(self, beat: Beat) -> Bool {
@@ -77,6 +81,17 @@ proof fn outer_ribbons_are_outermost(offsets: [Int]) {
   }
 }
 
+// The river's marks take turns on this many lines, so that those which are close can all be read.
+fn count_mark_lines(trip: Voyage) -> Size {
+  xs = trip.rockings.map(rocking => rocking.beat * column_width).sorted()
+  var lines: Size = 2
+  for i, x in xs {
+    if i >= lines and x - xs[i - lines] < mark_width { lines += 1 }
+  }
+
+  lines
+}
+
 fn frame_for(trip: Voyage, beats: [Beat]) -> Frame {
   proved require every beat in beats {
     deck.is_honest(beat) and beat.offsets.size == trip.sleepers.size
@@ -92,6 +107,7 @@ fn frame_for(trip: Voyage, beats: [Beat]) -> Frame {
     left: left_margin + widest_label,
     top: highest - shore,
     height: lowest - highest + 2 * shore,
+    mark_lines: count_mark_lines(trip),
   }
 }
 
@@ -99,7 +115,7 @@ fn panel_count(beat_count: Size) -> Size { beat_count.ceil_div(beats_per_panel) 
 
 // A panel's upper edge on the page.
 fn panel_y(frame: Frame, panel: Size) -> Int {
-  heading_height + panel * (frame.height + panel_spacing)
+  heading_height + panel * (frame.height + frame.mark_lines * mark_height + clock_height)
 }
 
 fn page_height(frame: Frame, beat_count: Size) -> Int { panel_y(frame, panel_count(beat_count)) }
@@ -204,11 +220,10 @@ fn captions(trip: Voyage, frame: Frame, first: Size, end: Size) -> Text {
     svg.add(text("clock", x + 10, -13, clock(at)))
   }
 
-  // The marks take turns on two lines, so that two which are close in time can both be read.
   rockings = trip.rockings.filter(rocking => first <= rocking.beat < end)
   for i, rocking in rockings.sorted_by(rocking => rocking.beat) {
     x = (rocking.beat - first) * column_width
-    drop = 36 + 32 * (i % 2)
+    drop = 36 + mark_height * (i % frame.mark_lines)
     arrows = voyage.arrows_for(rocking.heading, rocking.strength)
     svg.add("<path d='M{x} {frame.height + 4}v{drop}' stroke='#c4b393' stroke-width='2'/>")
     svg.add(text("river", x + 10, frame.height + drop, "{rocking.cause.name} {arrows}"))
