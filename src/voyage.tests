@@ -94,3 +94,7 @@ test "a damaged voyage is read or refused, and never panics" (position: u16, new
   if new_byte is some(byte) { bytes[index] = byte } else { bytes.truncate(index) }
   _ = complaint(bytes.utf8_lossy())
 }
+
+test "a comment doesn't swallow the lines after a carriage return" {
+  expect complaint("deck C4~100 | E4~100  // Two.\r0:01 log >>\r").starts_with("line 1: ")
+}
