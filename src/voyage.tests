@@ -98,3 +98,15 @@ test "a damaged voyage is read or refused, and never panics" (position: u16, new
 test "a comment doesn't swallow the lines after a carriage return" {
   expect complaint("deck C4~100 | E4~100  // Two.\r0:01 log >>\r").starts_with("line 1: ")
 }
+
+test "whatever an editor shows as a line break, the line after it is read or the voyage refused" {
+  line_break = each("\n", "\r\n", "\r", "\u{b}", "\u{c}", "\u{85}", "\u{2028}", "\u{2029}")
+  lines = example.lines()
+  at = each(1..lines.size)
+  trip = parse("{lines[..at].join("\n")}{line_break}{lines[at..].join("\n")}") catch e {
+    expect e.line_number == at and not line_break.ends_with("\n")
+    return
+  }
+
+  expect trip == parse(example)
+}
