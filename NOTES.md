@@ -21,6 +21,7 @@
 - A bump adds to whatever is sounding, even where its notes meet another sleeper's, an overtone or
   the engine. Notes that are close in pitch still waver against each other as they ring.
 - A harder bump is louder, but the faintest still rings at nearly half the hardest.
+- A line ends with LF or CR LF. Any other line break inside one is a mistake, even in a comment.
 - The river's lines may be in any order, and a time goes to the nearest beat. Causes that overlap add
   up, but only to twice the push of the hardest log.
 - A later line never changes the bumps before its time. It can change the volume, which is set once

@@ -39,9 +39,7 @@ type Draft {
 pub fn parse(text: Str) -> Voyage {
   var draft = Draft {}
   for index, line in text.trim_prefix("\u{feff}").lines() {
-    draft.read(line.cut_text("//").0.replace("\t", " ").trim()) catch e {
-      fail Mistake { line_number: index + 1, message: e.message }
-    }
+    draft.read(line.trim()) catch e { fail Mistake { line_number: index + 1, message: e.message } }
   }
 
   sleepers = draft.sleepers else fail mistake("there's no deck line, such as: deck D3~180 | A3~120")
@@ -55,7 +53,15 @@ fn usual_engine(sleepers: [Sleeper]) -> Key {
   33 + (lowest - 33).floor_mod(12)
 }
 
-fn Draft.read(edit self, line: Str) {
+// An editor may show any of these as the end of a line.
+const other_line_breaks: List<Text> = ["\r", "\u{b}", "\u{c}", "\u{85}", "\u{2028}", "\u{2029}"]
+
+fn Draft.read(edit self, whole_line: Str) {
+  if other_line_breaks.any(line_break => whole_line.contains(line_break)) {
+    fail mistake("there's an unusual line break here, so save the voyage with LF or CR LF")
+  }
+
+  line = whole_line.cut_text("//").0.replace("\t", " ").trim()
   if line.is_empty() { return }
 
   // An SVG file can't hold these.
