@@ -139,6 +139,9 @@ fn stop_at_neighbors(edit row: [Hammock]) {
   claim every i in 1..row.size { row[i - 1].offset - row[i].offset <= gap }
   claim total_energy(row) <= total_energy(old row)
 
+  // Being stopped takes nothing from a shove.
+  claim every i in 0..row.size { row[i].speed == (old row)[i].speed }
+
   // Two who met are left touching, and nobody is moved without being left against a neighbor.
   claim every i in 0..row.size {
     if has_met(old row, i) { has_met(row, i) }
@@ -256,6 +259,13 @@ fn step(edit row: [Hammock], edit quiet_beats: Size) -> Beat {
 
   claim every i in 0..row.size {
     touches_a_neighbor(result.offsets, i) or row[i] == (old row)[i].swung(drowsiness)
+  }
+
+  // The speeds that the swings brought to a bump are the ones that it passes on.
+  spec swung = (old row).map(hammock => hammock.swung(drowsiness))
+  claim row.sum(hammock => hammock.speed) == swung.sum(hammock => hammock.speed)
+  claim every i in 1..row.size {
+    if is_lone_touch(result.offsets, i - 1) { has_parted(swung, row, i - 1) }
   }
 
   swing_all(edit row, drowsiness_after(quiet_beats))
