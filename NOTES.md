@@ -7,6 +7,12 @@
 - **Are limits allowed?** The spec gives none. Pitches are the piano's, ropes are 10 to 1000 cm so
   that a swing can be drawn and still looks like one, and times stop at six hours because a WAV file
   does. There's no limit on sleepers or lines.
+- **Is a long touch one bump, or many?** Two who stay pressed together bump on every beat, with a
+  tile each time. That's up to three in a row on the sample's deck, and dozens on a crowded one that's
+  rolled hard. They could instead ring once, until they've parted.
+- **Should the bow and the stern behave alike?** Collisions are worked out from the bow, so a voyage
+  and its mirror image make different music. `C4~1000 | C4~10` with `log >>>>>` has 15 bumps, and
+  its mirror has 5. Working from both ends would change the bumps of existing voyages.
 
 ## Rules that must always hold
 1. Every bump has one gold tile, every gold tile is one bump, and no gold tile hides another.
@@ -31,4 +37,9 @@
   lines is four seconds of engine.
 - The bow is on the listener's left.
 - The same voyage always makes the same files. An output that exists is replaced, all or nothing.
-- The sound is saved before the score. If it's too long for a WAV file, neither is saved.
+- The sound is saved before the score. If it's too long for a WAV file, neither is saved. If the score
+  can't be saved, the new sound stays.
+- One file for both outputs is refused before either is saved. The exception is a link to a file
+  that doesn't exist yet, which is refused after the sound is saved.
+- A run that's stopped during a save leaves a hidden `.NAME.….saving~` file beside the output.
+- A voyage that isn't UTF-8 counts as one that can't be read, so no line is named.

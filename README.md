@@ -54,8 +54,9 @@ In a browser, point at a tile to see its time and its two sleepers.
   exactly one bump, and nobody has passed through a neighbor. Nothing is looked at in between.
 - No collision goes without its bump. In one step of the deck, two whose swings meet are left
   touching, and whoever touches nobody swings as if alone. How fast that swing is, is only tested.
-- A bump loses none of its shove, and two who run into each other trade speeds if neither touches a
-  third. That a shove reaches the far end of the row is only tested.
+- In one step of the deck, a bump loses none of its shove, and two who run into each other trade
+  speeds if neither touches a third. A shove weakens between bumps, so on a long deck it may not
+  reach the far end. That it crosses a short deck is only tested.
 - Left alone, the deck keeps losing energy until everyone hangs still, and it always gets there. The
   piece has all of that settling, and then four seconds with everyone at rest. The sound, the score
   and the list are each given the whole piece. How long settling takes is only tested.
@@ -70,14 +71,15 @@ In a browser, point at a tile to see its time and its two sleepers.
 **Only tested:**
 - What the SVG shows. Six scores are read back by where things lie on the page. Each gold tile is at
   its bump's time by the clock above it, is between the ribbons that have its sleepers' names, and
-  has no other shape painted over it. No test renders the picture, or measures its lettering.
-- How it sounds: that a bump rings both notes on its moment, even a faint one or one in a chord, that
-  sleepers who share a pitch don't cancel each other, and that the bow is on the left. One test finds
-  the strikes in both channels of the sample's WAV, and compares them with the gold tiles in its SVG
-  to the millisecond. These are measurements, and can't say whether an ear picks a faint bump out of
-  a loud peal.
+  has no other shape painted over it. The lettering is on the page and doesn't overlap, going by the
+  widths of DejaVu Serif. No test renders the picture.
+- How it sounds: that a bump rings both notes on its moment, even a faint one or one in a chord, and
+  that the bow is on the left. On drawn decks of three, a bump makes the sound louder than it would
+  have been, and each of its notes too, from C3 up. One test finds the strikes in both channels of
+  the sample's WAV, and compares them with the gold tiles in its SVG to the millisecond. These are
+  measurements, and can't say whether an ear picks a faint bump out of a loud peal.
 - That a longer rope swings more slowly, for every length, and that settling takes under ten minutes.
-- The river's waves, and that a line changes no bump before its time.
+- The river's waves, that they reach the hammocks, and that a line changes no bump before its time.
 - Reading the notation, the line that a mistake is reported with, and that a save is all or nothing.
 
 **Checked at run time:** that no number overflows, no sample clips, and the piece fits in a WAV file.
