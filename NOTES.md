@@ -1,28 +1,32 @@
 # Notes
 
 ## Open questions
-- **How fine is "that moment"?** The spec doesn't say. The deck moves in beats of an eighth of a
-  second, and a beat is one column of tiles. So two bumps of one pair are always far enough apart to
-  be heard and seen as two, and every bump falls on that pulse.
-- **Are limits allowed?** The spec gives none. Pitches are the piano's, ropes are 10 to 1000 cm so
-  that a swing can be drawn and still looks like one, and times stop at six hours because a WAV file
-  does. There's no limit on sleepers or lines.
-- **Is a long touch one bump, or many?** Two who stay pressed together bump on every beat, with a
-  tile each time. That's up to three in a row on the sample's deck, and dozens on a crowded one that's
-  rolled hard. They could instead ring once, until they've parted.
-- **Should the bow and the stern behave alike?** Collisions are worked out from the bow, so a voyage
-  and its mirror image make different music. `C4~1000 | C4~10` with `log >>>>>` has 15 bumps, and
-  its mirror has 5. Working from both ends would change the bumps of existing voyages.
+- **Is somebody who leaves and comes back one sleeper, or two?** Names are optional and needn't differ,
+  so each `board` line is a new sleeper, and the heading counts them again.
 
 ## Rules that must always hold
 1. Every bump has one gold tile, every gold tile is one bump, and no gold tile hides another.
 2. I can hear each bump, with both sleepers' notes, at just the moment where its tile lies.
-3. Only neighbors collide. They bump whenever they touch, and nobody swings through anybody.
-4. Left alone, the deck always settles back to sleep, and the piece doesn't end before it has.
+3. Only neighbors collide, and two with only empty places between them are neighbors. They bump
+   whenever they touch, and nobody boards onto, or swings through, anybody.
+4. Left alone, the deck always settles back to sleep with nobody left waiting, and the piece doesn't
+   end before it has.
 5. A longer rope swings more slowly, and a bump passes its shove on down the row.
 6. A mistake in my voyage is reported with its line, and my voyage is never written over.
+7. Nobody is bumped, struck or drawn as a ribbon unless aboard. A bump rings the notes and voices of
+   the two who hang there at that moment.
+8. No boarding or leaving changes a bump before its time.
+9. A voyage with no `-`, `board` or `leave` keeps the list, sound and score that it had before those
+   existed, byte for byte. So its places aren't numbered.
 
 ## Other rules
+- The deck moves in beats of an eighth of a second, and every bump falls on that pulse.
+- Pitches, ropes and times have the limits in README.md. Places, sleepers and lines have none.
+- Two who stay pressed together bump on every beat, with a tile each time.
+- Collisions are worked out from the bow, so a voyage and its mirror image needn't match.
+- A line that can't be read is reported before any mistake about a place. Of those, the first in time
+  is reported, even if it's a number that the deck doesn't have.
+- Whoever leaves at 0:00 counts in the heading, but has no ribbon. Whoever misses the boat has neither.
 - Bumps of different pairs in the same beat sound together, as a chord.
 - A bump adds to whatever is sounding, even where its notes meet another sleeper's, an overtone or
   the engine. Notes that are close in pitch still waver against each other as they ring.
@@ -32,10 +36,11 @@
   up, but only to twice the push of the hardest log.
 - A later line never changes the bumps before its time. It can change the volume, which is set once
   for the whole piece by its loudest moment.
-- The longer nothing pushes and nobody bumps, the faster the deck settles.
-- The piece ends four seconds after the river is calm and everyone is still. A voyage with no river
-  lines is four seconds of engine.
-- The bow is on the listener's left.
+- The longer nothing pushes and nobody bumps, the faster the deck settles. A wave counts as pushing
+  while it passes an empty place too, so that a boarding or a leaving doesn't change that.
+- The piece ends four seconds after the river is calm, everyone is still, and the beat of the last
+  boarding or leaving is over. A voyage with no timed lines is four seconds of engine.
+- The bow is on the listener's left. Each place, empty or not, has its own position in the stereo.
 - The same voyage always makes the same files. An output that exists is replaced, all or nothing.
 - The sound is saved before the score. If it's too long for a WAV file, neither is saved. If the score
   can't be saved, the new sound stays.
