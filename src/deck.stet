@@ -74,9 +74,32 @@ fn Hammock.swung(self, drowsiness: Drowsiness) -> Hammock {
   next
 }
 
+// One sleeper, by their position in the voyage's list, and where they hang. The bow is place 0.
+pub data Berth { sleeper: Size, place: Size, rope: Rope }
+
+// The room between the hammocks at two places when both hang still, with nobody between them.
+pub fn room_between(left_place: Size, right_place: Size) -> Int {
+  // An empty place adds a gap and a hammock's width, which the score draws as 22 to a gap's 36.
+  gap + (right_place - left_place - 1) * gap * (36 + 22) / 36
+}
+
+// The room between the neighbors at `left` and `left + 1`.
+fn room_after(berths: [Berth], left: Size) -> Int {
+  require left + 1 < berths.size
+
+  room_between(berths[left].place, berths[left + 1].place)
+}
+
+pub spec fn runs_from_bow(berths: [Berth]) -> Bool {
+  every i in 0..berths.size {
+    every j in 0..i { berths[j].place < berths[i].place }
+  }
+}
+
 // Whether each hammock hangs clear of the one before it, or just touches it.
-pub spec fn is_in_order(offsets: [Int]) -> Bool {
-  every i in 1..offsets.size { offsets[i - 1] - offsets[i] <= gap }
+pub spec fn is_in_order(berths: [Berth], offsets: [Int]) -> Bool {
+  berths.size == offsets.size
+    and every i in 1..offsets.size { offsets[i - 1] - offsets[i] <= room_after(berths, i - 1) }
 }
 
 spec fn total_energy(row: [Hammock]) -> Int {
@@ -88,16 +111,18 @@ spec fn total_energy(row: [Hammock]) -> Int {
 // The hammocks at `left` and `left + 1` touch. `force` is the difference between their speeds.
 pub data Bump { left: Size, force: Int }
 
-// Where everyone hangs at the end of a beat, and who bumps there, from the bow to the stern.
-pub data Beat { offsets: List<Int>, bumps: List<Bump> }
+// Who is aboard, where each of them hangs at the end of a beat, and who bumps there, from the bow
+// to the stern. An empty place has no entry, so neighbors are always next to each other here.
+pub data Beat { berths: Frozen<List<Berth>>, offsets: List<Int>, bumps: List<Bump> }
 
 // The rules of a beat: nobody has passed through a neighbor, every bump is between two neighbors
 // who touch, every two who touch have a bump, and no pair has two.
 pub spec fn is_honest(beat: Beat) -> Bool {
-  is_in_order(beat.offsets)
-    and every bump in beat.bumps { is_touching(beat.offsets, bump.left) }
+  runs_from_bow(beat.berths.value)
+    and is_in_order(beat.berths.value, beat.offsets)
+    and every bump in beat.bumps { is_touching(beat.berths.value, beat.offsets, bump.left) }
     and every left in 0..beat.offsets.size {
-      if is_touching(beat.offsets, left) {
+      if is_touching(beat.berths.value, beat.offsets, left) {
         any bump in beat.bumps { bump.left == left }
       }
     }
@@ -106,12 +131,13 @@ pub spec fn is_honest(beat: Beat) -> Bool {
     }
 }
 
-pub spec fn is_touching(offsets: [Int], left: Int) -> Bool {
-  0 <= left < offsets.size - 1 and offsets[left] - offsets[left + 1] == gap
+pub spec fn is_touching(berths: [Berth], offsets: [Int], left: Int) -> Bool {
+  0 <= left < min(berths.size, offsets.size) - 1
+    and offsets[left] - offsets[left + 1] == room_after(berths, left)
 }
 
-spec fn touches_a_neighbor(offsets: [Int], place: Int) -> Bool {
-  is_touching(offsets, place - 1) or is_touching(offsets, place)
+spec fn touches_a_neighbor(berths: [Berth], offsets: [Int], place: Int) -> Bool {
+  is_touching(berths, offsets, place - 1) or is_touching(berths, offsets, place)
 }
 
 pub spec fn is_asleep(beat: Beat) -> Bool {
@@ -129,14 +155,22 @@ fn swing_all(edit row: [Hammock], drowsiness: Drowsiness) {
 }
 
 // Whether the hammocks at `left` and `left + 1` have met, or would have passed through each other.
-spec fn has_met(row: [Hammock], left: Int) -> Bool {
-  0 <= left < row.size - 1 and row[left].offset - row[left + 1].offset >= gap
+spec fn has_met(berths: [Berth], row: [Hammock], left: Int) -> Bool {
+  0 <= left < min(berths.size, row.size) - 1
+    and row[left].offset - row[left + 1].offset >= room_after(berths, left)
+}
+
+spec fn hangs_in_order(berths: [Berth], row: [Hammock]) -> Bool {
+  berths.size == row.size and every i in 1..row.size {
+    row[i - 1].offset - row[i].offset <= room_after(berths, i - 1)
+  }
 }
 
 // Stops each hammock where it meets a neighbor. It's always moved back toward its own place of
 // rest, so this can't add energy, as sharing the overlap between two different ropes could.
-fn stop_at_neighbors(edit row: [Hammock]) {
-  claim every i in 1..row.size { row[i - 1].offset - row[i].offset <= gap }
+fn stop_at_neighbors(berths: [Berth], edit row: [Hammock]) {
+  proved require berths.size == row.size
+  claim hangs_in_order(berths, row)
   claim total_energy(row) <= total_energy(old row)
 
   // Being stopped takes nothing from a shove.
@@ -144,22 +178,24 @@ fn stop_at_neighbors(edit row: [Hammock]) {
 
   // Two who met are left touching, and nobody is moved without being left against a neighbor.
   claim every i in 0..row.size {
-    if has_met(old row, i) { has_met(row, i) }
+    if has_met(berths, old row, i) { has_met(berths, row, i) }
   }
 
   claim every i in 0..row.size {
-    row[i] == (old row)[i] or has_met(row, i - 1) or has_met(row, i)
+    row[i] == (old row)[i] or has_met(berths, row, i - 1) or has_met(berths, row, i)
   }
 
   for i in 1..row.size {
-    invariant every j in 1..i { row[j].offset >= min(row[j - 1].offset - gap, 0) }
+    invariant every j in 1..i {
+      row[j].offset >= min(row[j - 1].offset - room_after(berths, j - 1), 0)
+    }
 
     // Whoever is stopped here isn't past their place of rest, so the second pass leaves them there.
     invariant every j in 0..row.size {
-      row[j] == (old row)[j] or (j < i and row[j].offset <= 0 and has_met(row, j - 1))
+      row[j] == (old row)[j] or (j < i and row[j].offset <= 0 and has_met(berths, row, j - 1))
     }
 
-    limit = min(row[i - 1].offset - gap, 0)
+    limit = min(row[i - 1].offset - room_after(berths, i - 1), 0)
     if row[i].offset < limit {
       proof nearer_is_lower(row[i].rope, limit, row[i].offset)
       row[i].offset = limit
@@ -167,12 +203,16 @@ fn stop_at_neighbors(edit row: [Hammock]) {
   }
 
   for i in reverse 1..row.size {
-    invariant every j in 1..row.size { row[j].offset >= min(row[j - 1].offset - gap, 0) }
+    invariant every j in 1..row.size {
+      row[j].offset >= min(row[j - 1].offset - room_after(berths, j - 1), 0)
+    }
 
     // The first pass stopped those who swung toward the bow, so this one leaves each pair apart.
-    invariant every j in i..row.size { row[j - 1].offset - row[j].offset <= gap }
+    invariant every j in i..row.size {
+      row[j - 1].offset - row[j].offset <= room_after(berths, j - 1)
+    }
 
-    limit = max(row[i].offset + gap, 0)
+    limit = max(row[i].offset + room_after(berths, i - 1), 0)
     if row[i - 1].offset > limit {
       proof nearer_is_lower(row[i - 1].rope, limit, row[i - 1].offset)
       row[i - 1].offset = limit
@@ -180,10 +220,10 @@ fn stop_at_neighbors(edit row: [Hammock]) {
   }
 }
 
-spec fn is_lone_touch(offsets: [Int], left: Int) -> Bool {
-  is_touching(offsets, left)
-    and not is_touching(offsets, left - 1)
-    and not is_touching(offsets, left + 1)
+spec fn is_lone_touch(berths: [Berth], offsets: [Int], left: Int) -> Bool {
+  is_touching(berths, offsets, left)
+    and not is_touching(berths, offsets, left - 1)
+    and not is_touching(berths, offsets, left + 1)
 }
 
 // Whether two neighbors have traded speeds if they were closing, and else kept them.
@@ -194,40 +234,43 @@ spec fn has_parted(before: [Hammock], after: [Hammock], left: Int) -> Bool {
 }
 
 // Neighbors who touch trade speeds, as equal weights do. That's how a shove travels down the row.
-fn collide(edit row: [Hammock]) -> Beat {
-  proved require every i in 1..row.size { row[i - 1].offset - row[i].offset <= gap }
-  claim is_honest(result)
+fn collide(berths: Frozen<List<Berth>>, edit row: [Hammock]) -> Beat {
+  proved require runs_from_bow(berths.value) and hangs_in_order(berths.value, row)
+  claim is_honest(result) and result.berths == berths
   claim result.offsets == row.map(hammock => hammock.offset)
   claim total_energy(row) == total_energy(old row)
   claim every i in 0..row.size {
-    row[i] == (old row)[i] or touches_a_neighbor(result.offsets, i)
+    row[i] == (old row)[i] or touches_a_neighbor(berths.value, result.offsets, i)
   }
 
   // No shove is lost, and two who bump by themselves part with the faster speed toward the stern.
   claim row.sum(hammock => hammock.speed) == (old row).sum(hammock => hammock.speed)
   claim every i in 1..row.size {
-    if is_lone_touch(result.offsets, i - 1) { has_parted(old row, row, i - 1) }
+    if is_lone_touch(berths.value, result.offsets, i - 1) { has_parted(old row, row, i - 1) }
   }
 
   offsets = row.map(hammock => hammock.offset)
   var bumps = List<Bump>()
   for right in 1..row.size {
     invariant total_energy(row) == total_energy(old row)
-    invariant every bump in bumps { bump.left < right - 1 and is_touching(offsets, bump.left) }
+    invariant every bump in bumps {
+      bump.left < right - 1 and is_touching(berths.value, offsets, bump.left)
+    }
+
     invariant every j in 0..right - 1 {
-      if is_touching(offsets, j) {
+      if is_touching(berths.value, offsets, j) {
         any bump in bumps { bump.left == j }
       }
     }
 
     invariant every j in 0..row.size {
-      row[j] == (old row)[j] or (j < right and touches_a_neighbor(offsets, j))
+      row[j] == (old row)[j] or (j < right and touches_a_neighbor(berths.value, offsets, j))
     }
 
     left = right - 1
-    if offsets[left] - offsets[right] != gap { continue }
+    if offsets[left] - offsets[right] != room_after(berths.value, left) { continue }
 
-    prove if is_lone_touch(offsets, left) { row[left] == (old row)[left] }
+    prove if is_lone_touch(berths.value, offsets, left) { row[left] == (old row)[left] }
     left_speed = row[left].speed
     right_speed = row[right].speed
     bumps.push(Bump { left, force: (left_speed - right_speed).abs() })
@@ -237,12 +280,13 @@ fn collide(edit row: [Hammock]) -> Beat {
     }
   }
 
-  Beat { offsets, bumps }
+  Beat { berths, offsets, bumps }
 }
 
 // Moves the row on by one beat.
-fn step(edit row: [Hammock], edit quiet_beats: Size) -> Beat {
-  claim is_honest(result)
+fn step(berths: Frozen<List<Berth>>, edit row: [Hammock], edit quiet_beats: Size) -> Beat {
+  proved require runs_from_bow(berths.value) and berths.size == row.size
+  claim is_honest(result) and result.berths == berths
   claim result.offsets == row.map(hammock => hammock.offset)
   claim if (old row).any(hammock => not hammock.is_still()) {
     total_energy(row) < total_energy(old row)
@@ -252,34 +296,36 @@ fn step(edit row: [Hammock], edit quiet_beats: Size) -> Beat {
   // touches nobody has swung as if alone on the deck.
   spec drowsiness = drowsiness_after(old quiet_beats)
   claim every i in 1..row.size {
-    if (old row)[i - 1].swung(drowsiness).offset - (old row)[i].swung(drowsiness).offset >= gap {
-      is_touching(result.offsets, i - 1)
+    if (old row)[i - 1].swung(drowsiness).offset - (old row)[i].swung(drowsiness).offset
+        >= room_after(berths.value, i - 1) {
+      is_touching(berths.value, result.offsets, i - 1)
     }
   }
 
   claim every i in 0..row.size {
-    touches_a_neighbor(result.offsets, i) or row[i] == (old row)[i].swung(drowsiness)
+    touches_a_neighbor(berths.value, result.offsets, i) or row[i] == (old row)[i].swung(drowsiness)
   }
 
   // The speeds that the swings brought to a bump are the ones that it passes on.
   spec swung = (old row).map(hammock => hammock.swung(drowsiness))
   claim row.sum(hammock => hammock.speed) == swung.sum(hammock => hammock.speed)
   claim every i in 1..row.size {
-    if is_lone_touch(result.offsets, i - 1) { has_parted(swung, row, i - 1) }
+    if is_lone_touch(berths.value, result.offsets, i - 1) { has_parted(swung, row, i - 1) }
   }
 
   swing_all(edit row, drowsiness_after(quiet_beats))
-  stop_at_neighbors(edit row)
-  beat = collide(edit row)
+  stop_at_neighbors(berths.value, edit row)
+  beat = collide(berths, edit row)
   quiet_beats = if beat.bumps.is_empty() { quiet_beats + 1 } else { 0 }
   beat
 }
 
 // Leaves the row alone until everyone is still.
-fn settle(edit row: [Hammock], edit quiet_beats: Size) -> List<Beat> {
+fn settle(berths: Frozen<List<Berth>>, edit row: [Hammock], edit quiet_beats: Size) -> List<Beat> {
+  proved require runs_from_bow(berths.value) and berths.size == row.size
   claim terminates
   claim every hammock in row { hammock.offset == 0 and hammock.speed == 0 }
-  claim every beat in result { is_honest(beat) and beat.offsets.size == row.size }
+  claim every beat in result { is_honest(beat) and beat.berths == berths }
   claim if result.last() is some(last) {
     last.offsets == row.map(hammock => hammock.offset)
   } else {
@@ -290,33 +336,52 @@ fn settle(edit row: [Hammock], edit quiet_beats: Size) -> List<Beat> {
   while row.any(hammock => not hammock.is_still()) {
     decreases total_energy(row)
 
-    beats.push(step(edit row, edit quiet_beats))
+    beats.push(step(berths, edit row, edit quiet_beats))
   }
 
   beats
 }
 
-// Starts with everyone asleep, gives the hammocks a list of pushes on each beat, and then leaves
-// them alone until they're all still again.
-pub fn play(ropes: [Rope], pushes: [List<Int>]) -> List<Beat> {
-  require pushes.all(push => push.size == ropes.size)
+// What happens to the deck in one beat. There's a push for each place, empty or not, and each knock
+// goes to whoever is nearest its end.
+pub data Cue { pushes: List<Int>, bow_knock: Int = 0, stern_knock: Int = 0 }
+
+// The boat can only heel so hard, however many things rock it at once.
+pub const hardest_push = 2 * gap
+
+// The whole push on each place, when these are aboard.
+pub fn Cue.pushes_on(self, berths: [Berth]) -> List<Int> {
+  var pushes = copy @pushes
+  if berths.first() is some(nearest) { pushes[nearest.place] += @bow_knock }
+  if berths.last() is some(nearest) { pushes[nearest.place] -= @stern_knock }
+  for edit push in pushes { push = push.clamp(-hardest_push, hardest_push) }
+  pushes
+}
+
+// Starts with everyone asleep, follows a cue on each beat, and then leaves the hammocks alone until
+// they're all still again.
+pub fn play(aboard: [Berth], cues: [Cue]) -> List<Beat> {
+  require every i in 1..aboard.size { aboard[i - 1].place < aboard[i].place }
   claim terminates
-  claim every beat in result { is_honest(beat) and beat.offsets.size == ropes.size }
-  claim result.size >= pushes.size
+  claim every beat in result { is_honest(beat) and beat.berths.value == aboard }
+  claim result.size >= cues.size
   claim if result.last() is some(last) { is_asleep(last) }
 
   // A beat doesn't show speeds, so this is what says that they're all zero at the end.
-  claim any settle(_, _) returned settling { result[pushes.size..] == settling }
+  claim any settle(_, _, _) returned settling { result[cues.size..] == settling }
 
-  var row = ropes.map(rope => Hammock { rope }), beats = List<Beat>(), quiet_beats: Size = 0
-  for at, push in pushes {
+  berths = Frozen.of(copy aboard)
+  var row = aboard.map(berth => Hammock { rope: berth.rope })
+  var beats = List<Beat>(), quiet_beats: Size = 0
+  for at, cue in cues {
     invariant beats.size == at
     invariant if at > 0 { beats[at - 1].offsets == row.map(hammock => hammock.offset) }
 
-    if push.any(amount => amount != 0) { quiet_beats = 0 }
-    for place in 0..row.size { row[place].speed += push[place] }
-    beats.push(step(edit row, edit quiet_beats))
+    pushes = cue.pushes_on(aboard)
+    if pushes.any(push => push != 0) { quiet_beats = 0 }
+    for i, berth in aboard { row[i].speed += pushes[berth.place] }
+    beats.push(step(berths, edit row, edit quiet_beats))
   }
 
-  beats + settle(edit row, edit quiet_beats)
+  beats + settle(berths, edit row, edit quiet_beats)
 }

@@ -42,6 +42,12 @@ test "each centimeter of rope makes the swing slower" {
   for rope in shortest_rope..longest_rope { expect half_period(rope) < half_period(rope + 1) }
 }
 
+// Plays a deck with no empty places.
+fn play_row(ropes: [Rope], pushes: [List<Int>]) -> List<Beat> {
+  aboard = List.filled_by(ropes.size, i => Berth { sleeper: i, place: i, rope: ropes[i] })
+  play(aboard, pushes.map(row => Cue { pushes: row }))
+}
+
 // Each bump as its beat and its left hammock.
 fn bumps_of(beats: [Beat]) -> List<(Int, Int)> {
   var found = List<(Int, Int)>()
@@ -54,19 +60,19 @@ fn bumps_of(beats: [Beat]) -> List<(Int, Int)> {
 
 test "a shove at either end travels down the row, one neighbor at a time" {
   ropes: List<Rope> = [100, 100, 100, 100, 100]
-  from_bow = bumps_of(play(ropes, [[gap, 0, 0, 0, 0]]))
+  from_bow = bumps_of(play_row(ropes, [[gap, 0, 0, 0, 0]]))
   expect from_bow.first_items(4).map(bump => bump.1) == [0, 1, 2, 3]
-  from_stern = bumps_of(play(ropes, [[0, 0, 0, 0, -gap]]))
+  from_stern = bumps_of(play_row(ropes, [[0, 0, 0, 0, -gap]]))
   expect from_stern.first_items(4).map(bump => bump.1) == [3, 2, 1, 0]
 }
 
 test "equal ropes that are pushed alike swing together, and unequal ones collide" {
-  expect bumps_of(play([100, 100], [[gap, gap]])).is_empty()
-  expect not bumps_of(play([100, 150], [[gap, gap]])).is_empty()
+  expect bumps_of(play_row([100, 100], [[gap, gap]])).is_empty()
+  expect not bumps_of(play_row([100, 150], [[gap, gap]])).is_empty()
 }
 
 test "a small push wakes nobody else" {
-  beats = play([100, 100], [[gap / 10, 0]])
+  beats = play_row([100, 100], [[gap / 10, 0]])
   expect beats.any(beat => beat.offsets[0] > gap / 3)
   expect beats.all(beat => beat.offsets[1] == 0 and beat.bumps.is_empty())
 }
@@ -74,19 +80,19 @@ test "a small push wakes nobody else" {
 type Push = Int where -10 * gap <= it <= 10 * gap
 
 test "the deck is asleep within ten minutes of any push" (hammocks: List<(Rope, Push)>) {
-  beats = play(hammocks.map(each => each.0), [hammocks.map(each => Int(each.1))])
+  beats = play_row(hammocks.map(each => each.0), [hammocks.map(each => Int(each.1))])
   expect beats.size <= 600 * beats_per_second
 }
 
 test "after the last bump, the deck is asleep within half a minute" {
-  beats = play([236, 171, 208, 142], [List.filled(4, each(gap / 4, gap / 2, gap))])
+  beats = play_row([236, 171, 208, 142], [List.filled(4, each(gap / 4, gap / 2, gap))])
   (last_bump, _) = bumps_of(beats).last() else panic("they bump")
   expect beats.size - last_bump <= 30 * beats_per_second
 }
 
 test "a later push doesn't change the music before it" {
   first: List<List<Int>> = [[gap, gap, gap]]
-  alone = play([90, 140, 200], first)
-  with_more = play([90, 140, 200], first + List.filled(200, [0, 0, 0]) + first)
+  alone = play_row([90, 140, 200], first)
+  with_more = play_row([90, 140, 200], first + List.filled(200, [0, 0, 0]) + first)
   expect with_more[..201] == alone[..201]
 }

@@ -18,24 +18,35 @@ pub spec fn exact_y(place: Int, offset: Int) -> Int {
   place * (ribbon_width + room) + (offset * room).floor_div(gap)
 }
 
-// In each column, the ribbons lie in the deck's order, with the bow at the top.
-pub proof fn ribbons_keep_their_order(offsets: [Int], upper: Int, lower: Int) {
-  require deck.is_in_order(offsets), 0 <= upper <= lower < offsets.size
-  claim exact_y(upper, offsets[upper]) + (lower - upper) * ribbon_width
-    <= exact_y(lower, offsets[lower])
+// The middle of the ribbon of a beat's sleeper, counting those aboard from the bow.
+pub spec fn y_in(beat: Beat, i: Int) -> Int {
+  require 0 <= i < min(beat.berths.value.size, beat.offsets.size)
 
-  if upper < lower { ribbons_keep_their_order(offsets, upper, lower - 1) }
+  exact_y(beat.berths.value[i].place, beat.offsets[i])
+}
+
+// In each column, the ribbons lie in the deck's order, with the bow at the top.
+pub proof fn ribbons_keep_their_order(beat: Beat, upper: Int, lower: Int) {
+  require is_honest(beat), 0 <= upper <= lower < beat.offsets.size
+  claim y_in(beat, upper) + (lower - upper) * ribbon_width <= y_in(beat, lower)
+
+  if upper < lower { ribbons_keep_their_order(beat, upper, lower - 1) }
 }
 
 // The middles of a beat's gold tiles.
 pub fn gold_ys(beat: Beat) -> List<Int> {
   proved require is_honest(beat)
 
-  // Each bump has one tile, which lies just where the edges of its two ribbons meet.
+  // Each bump has one tile, which lies just where the edges of its two ribbons meet. The room
+  // across an empty place is rounded down, so there the lower ribbon may be drawn a pixel farther
+  // off.
   claim result.size == beat.bumps.size
   claim every i, bump in beat.bumps {
-    result[i] == exact_y(bump.left, beat.offsets[bump.left]) + ribbon_width / 2
-      and result[i] == exact_y(bump.left + 1, beat.offsets[bump.left + 1]) - ribbon_width / 2
+    is_side_by_side =
+      beat.berths.value[bump.left].place + 1 == beat.berths.value[bump.left + 1].place
+    slack = y_in(beat, bump.left + 1) - ribbon_width / 2 - result[i]
+    result[i] == y_in(beat, bump.left) + ribbon_width / 2
+      and (slack == 0 or (slack == 1 and not is_side_by_side))
   }
 
   // No tile covers any part of another.
@@ -43,10 +54,13 @@ pub fn gold_ys(beat: Beat) -> List<Int> {
     every j in 0..i { result[j] + ribbon_width <= result[i] }
   }
 
-  beat.bumps.map(bump => ribbon_y(bump.left, beat.offsets[bump.left]) + ribbon_width / 2)
+  beat.bumps.map(
+    bump => ribbon_y(beat.berths.value[bump.left].place, beat.offsets[bump.left]) + ribbon_width / 2
+  )
 }
 
 test "two touches in a row of three lie side by side" {
+  berths = Frozen.of(List.filled_by(3, i => deck.Berth { sleeper: i, place: i, rope: 100 }))
   bumps: List<deck.Bump> = [deck.Bump { left: 0, force: 1 }, deck.Bump { left: 1, force: 1 }]
-  expect gold_ys(Beat { offsets: [gap, 0, -gap], bumps }) == [47, 69]
+  expect gold_ys(Beat { berths, offsets: [gap, 0, -gap], bumps }) == [47, 69]
 }

@@ -20,7 +20,7 @@ Options is cli.Cli { voyage as "VOYAGE", wav as "--wav FILE", svg as "--svg FILE
 fn print_bumps(trip: Voyage, beats: [Beat]) {
   io.with_stdout(add => {
     for at, beat in beats {
-      for bump in beat.bumps { add("{river.describe(trip, at, bump)}\n") }
+      for bump in beat.bumps { add("{river.describe(trip, at, beat, bump)}\n") }
     }
   })
 }
@@ -51,9 +51,7 @@ fn save_sound(file: cli.File, trip: Voyage, beats: [Beat]) {
 }
 
 fn save_score(file: cli.File, trip: Voyage, beats: [Beat]) {
-  proved require every beat in beats {
-    deck.is_honest(beat) and beat.offsets.size == trip.sleepers.size
-  }
+  proved require every beat in beats { deck.is_honest(beat) }
 
   io.save_or_print(file.path(), add => mosaic.write_svg(trip, beats, add))
 }

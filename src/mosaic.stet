@@ -2,7 +2,7 @@
 // read from the top like the lines of a page.
 import markup
 import random
-import ./deck { Beat, beats_per_second }
+import ./deck { Beat, Berth, beats_per_second }
 import ./layout { ribbon_width, ribbon_y }
 import ./river
 import ./voyage { Voyage }
@@ -64,20 +64,18 @@ data Frame { left: Int, top: Int, height: Int, mark_lines: Size }
 
 // Whether each ribbon is inside the panel, with water to spare. So are the gold tiles between them.
 spec fn Frame.holds(self, beat: Beat) -> Bool {
-  every place, offset in beat.offsets {
-    ribbon_width <= layout.exact_y(place, offset) - @top <= @height - ribbon_width
+  every i in 0..min(beat.berths.value.size, beat.offsets.size) {
+    ribbon_width <= layout.y_in(beat, i) - @top <= @height - ribbon_width
   }
 }
 
-proof fn outer_ribbons_are_outermost(offsets: [Int]) {
-  require deck.is_in_order(offsets)
-  claim every place, offset in offsets {
-    layout.exact_y(0, offsets[0])
-      <= layout.exact_y(place, offset)
-      <= layout.exact_y(offsets.size - 1, offsets[offsets.size - 1])
+proof fn outer_ribbons_are_outermost(beat: Beat) {
+  require deck.is_honest(beat)
+  claim every i in 0..beat.offsets.size {
+    layout.y_in(beat, 0) <= layout.y_in(beat, i) <= layout.y_in(beat, beat.offsets.size - 1)
   } by {
-    layout.ribbons_keep_their_order(offsets, 0, place)                 // It's below the bow's.
-    layout.ribbons_keep_their_order(offsets, place, offsets.size - 1)  // It's above the stern's.
+    layout.ribbons_keep_their_order(beat, 0, i)                      // It's below the bow's.
+    layout.ribbons_keep_their_order(beat, i, beat.offsets.size - 1)  // It's above the stern's.
   }
 }
 
@@ -93,15 +91,19 @@ fn count_mark_lines(trip: Voyage) -> Size {
 }
 
 fn frame_for(trip: Voyage, beats: [Beat]) -> Frame {
-  proved require every beat in beats {
-    deck.is_honest(beat) and beat.offsets.size == trip.sleepers.size
+  proved require every beat in beats { deck.is_honest(beat) }
+
+  claim every beat in beats { result.holds(beat) } by { outer_ribbons_are_outermost(beat) }
+
+  // Every place keeps its row, even if nobody ever hangs there.
+  var highest = ribbon_y(0, 0), lowest = ribbon_y(trip.place_count - 1, 0)
+  for beat in beats {
+    if beat.offsets.is_empty() { continue }
+    last = beat.offsets.size - 1
+    highest = min(highest, ribbon_y(beat.berths.value[0].place, beat.offsets[0]))
+    lowest = max(lowest, ribbon_y(beat.berths.value[last].place, beat.offsets[last]))
   }
 
-  claim every beat in beats { result.holds(beat) } by { outer_ribbons_are_outermost(beat.offsets) }
-
-  last = trip.sleepers.size - 1
-  highest = beats.map(beat => ribbon_y(0, beat.offsets[0])).min() else 0
-  lowest = beats.map(beat => ribbon_y(last, beat.offsets[last])).max() else 0
   widest_label = trip.sleepers.map(sleeper => room_for(sleeper.label, text_size)).max() else 0
   Frame {
     left: left_margin + widest_label,
@@ -170,18 +172,24 @@ fn opening(trip: Voyage, beats: [Beat], frame: Frame) -> Text {
 
 fn clock(beat: Size) -> Text { voyage.format_time(beat).cut('.').0 }
 
+// The middle of a sleeper's ribbon, or none if they aren't aboard.
+fn find_ribbon(beat: Beat, berth: Berth) -> Int? {
+  i = beat.berths.value.partition_point(other => other.place < berth.place)
+  if beat.berths.value.get(i) == berth { ribbon_y(berth.place, beat.offsets[i]) } else { none }
+}
+
 // A tile's upper and lower edges run from halfway to the beat before, to halfway to the beat after.
-fn ribbon(beats: [Beat], first: Size, end: Size, place: Size) -> Text {
-  var rng = random.new(u64(first + place)), svg = "<g class='ribbon'>"
+fn ribbon(beats: [Beat], first: Size, end: Size, berth: Berth) -> Text {
+  var rng = random.new(u64(first + berth.place)), svg = "<g class='ribbon'>"
   for at in first..end {
-    before = ribbon_y(place, beats[max(at - 1, 0)].offsets[place])
-    now = ribbon_y(place, beats[at].offsets[place])
-    after = ribbon_y(place, beats[min(at + 1, beats.size - 1)].offsets[place])
+    now = find_ribbon(beats[at], berth) else continue
+    before = find_ribbon(beats[max(at - 1, 0)], berth) else now
+    after = find_ribbon(beats[min(at + 1, beats.size - 1)], berth) else now
     start = F64(before + now - tile_height) / 2.0
     rise = F64(after - before) / 2.0
     x = (at - first) * column_width
     outline = "M{x} {start}l{column_width} {rise}v{tile_height}l-{column_width} {-rise}z"
-    svg.add("<path fill='{ribbon_color(place, rng.between(-6, 6))}' d='{outline}'/>")
+    svg.add("<path fill='{ribbon_color(berth.place, rng.between(-6, 6))}' d='{outline}'/>")
   }
 
   svg + "</g>\n"
@@ -196,7 +204,7 @@ fn gold(trip: Voyage, beats: [Beat], first: Size, end: Size) -> Text {
     x = (at - first) * column_width
     for i, y in layout.gold_ys(beats[at]) {
       glows.add("<circle cx='{x + column_width / 2}' cy='{y}' r='26' fill='url(#glow)'/>")
-      tip: Html = "<title>{river.describe(trip, at, beats[at].bumps[i])}</title>"
+      tip: Html = "<title>{river.describe(trip, at, beats[at], beats[at].bumps[i])}</title>"
       tiles.add("<rect class='gold' x='{x}' y='{y - ribbon_width / 2}' ")
       tiles.add("width='{column_width}' height='{ribbon_width}'>{tip.xml()}</rect>\n")
     }
@@ -206,12 +214,12 @@ fn gold(trip: Voyage, beats: [Beat], first: Size, end: Size) -> Text {
 }
 
 // The names to the left of a panel, the clock above it, and what the river does below it.
-fn captions(trip: Voyage, frame: Frame, first: Size, end: Size) -> Text {
+fn captions(trip: Voyage, beats: [Beat], frame: Frame, first: Size, end: Size) -> Text {
   var svg = ""
-  for place, sleeper in trip.sleepers {
-    y = ribbon_y(place, 0) - frame.top
-    svg.add(text("name", -38, y + 9, sleeper.label))
-    svg.add("<path d='M-28 {y - 8}h16v16h-16z' fill='{ribbon_color(place, 0)}'/>")
+  for berth in beats[first].berths.value {
+    y = ribbon_y(berth.place, 0) - frame.top
+    svg.add(text("name", -38, y + 9, trip.sleepers[berth.sleeper].label))
+    svg.add("<path d='M-28 {y - 8}h16v16h-16z' fill='{ribbon_color(berth.place, 0)}'/>")
   }
 
   for at in first..end by 5 * beats_per_second {
@@ -233,9 +241,7 @@ fn captions(trip: Voyage, frame: Frame, first: Size, end: Size) -> Text {
 }
 
 pub fn write_svg<E>(trip: Voyage, beats: [Beat], add: fn([u8]) fails E) {
-  proved require every beat in beats {
-    deck.is_honest(beat) and beat.offsets.size == trip.sleepers.size
-  }
+  proved require every beat in beats { deck.is_honest(beat) }
 
   frame = frame_for(trip, beats)
   add(opening(trip, beats, frame))
@@ -243,10 +249,10 @@ pub fn write_svg<E>(trip: Voyage, beats: [Beat], add: fn([u8]) fails E) {
     first = panel * beats_per_panel
     end = min(first + beats_per_panel, beats.size)
     add("<g class='panel' transform='translate({frame.left} {panel_y(frame, panel)})'>\n")
-    add(captions(trip, frame, first, end))
+    add(captions(trip, beats, frame, first, end))
     add("<svg width='{panel_width}' height='{frame.height}'><use href='#water'/></svg>\n")
     add("<g transform='translate(0 {-frame.top})'>\n")
-    for place in 0..trip.sleepers.size { add(ribbon(beats, first, end, place)) }
+    for berth in beats[first].berths.value { add(ribbon(beats, first, end, berth)) }
     add(gold(trip, beats, first, end))
     add("</g></g>\n")
   }

@@ -48,12 +48,14 @@ test "the gold tiles are the bumps, each in its own beat and between its own two
 }
 
 test "the widest swing stays inside its panel" {
-  trip = voyage.parse("deck C4~1000 | D4~10 | E4~300\n0:00 roll >>>>>\n0:09 log <<<<<")
+  row = each("C4~1000 | D4~10 | E4~300", "- | C4~1000 | - | E4~300 | -")
+  trip = voyage.parse("deck {row}\n0:00 roll >>>>>\n0:09 log <<<<<")
   beats = river.sail(trip)
   frame = frame_for(trip, beats)
   for beat in beats {
-    for place, offset in beat.offsets {
-      expect ribbon_width <= ribbon_y(place, offset) - frame.top <= frame.height - ribbon_width
+    for i, berth in beat.berths.value {
+      y = ribbon_y(berth.place, beat.offsets[i]) - frame.top
+      expect ribbon_width <= y <= frame.height - ribbon_width
     }
   }
 }

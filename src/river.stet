@@ -1,10 +1,7 @@
 // How each thing on the river pushes the hammocks.
 import math { pi, tau }
-import ./deck { Beat, Bump }
+import ./deck { Beat, Bump, Cue }
 import ./voyage { Cause, Rocking, Voyage }
-
-// The boat can only heel so hard, however many things rock it at once.
-const hardest_push = 2 * deck.gap
 
 // The piece goes on for this long after everyone is still, while the engine fades away.
 pub const closing_beats = 4 * deck.beats_per_second
@@ -17,7 +14,7 @@ table length(cause: Cause) -> Int {
   :log   => 1
 }
 
-// How many beats it takes to get from one hammock to the next, or none if it only hits the first.
+// How many beats it takes to get from one place to the next, or none if it only hits one hammock.
 table lag(cause: Cause) -> Int? {
   :roll  => 0
   :wake  => 4
@@ -39,33 +36,35 @@ fn wave(cause: Cause, phase: F64) -> F64 {
   }
 }
 
-fn add_pushes(edit pushes: List<List<Int>>, rocking: Rocking, sleeper_count: Size) {
+fn grow_to_hold(edit cues: List<Cue>, beat: Int, place_count: Size) {
+  while cues.size <= beat { cues.push(Cue { pushes: List.filled(place_count, 0) }) }
+}
+
+fn add_pushes(edit cues: List<Cue>, rocking: Rocking, place_count: Size) {
   beat_count = length(rocking.cause)
   delay = lag(rocking.cause)
-  reach = if delay is none { min(1, sleeper_count) } else { sleeper_count }
+  reach = if delay is none { 1 } else { place_count }
   for age in 0..beat_count {
     push = wave(rocking.cause, (F64(age) + 0.5) / F64(beat_count)) * F64(rocking.strength)
     amount = push.round().to_int() else panic("a wave is finite")
     for distance in 0..reach {
       beat = rocking.beat + distance * (delay else 0) + age
-      while pushes.size <= beat { pushes.push(List.filled(sleeper_count, 0)) }
+      grow_to_hold(edit cues, beat, place_count)
       match rocking.heading {
-        :to_stern => pushes[beat][distance] += amount
-        :to_bow => pushes[beat][sleeper_count - 1 - distance] -= amount
+        :to_stern if delay is none => cues[beat].bow_knock += amount
+        :to_bow if delay is none => cues[beat].stern_knock += amount
+        :to_stern => cues[beat].pushes[distance] += amount
+        :to_bow => cues[beat].pushes[place_count - 1 - distance] -= amount
       }
     }
   }
 }
 
-// The push on each hammock in each beat, until the river is calm for good.
-fn all_pushes(rockings: [Rocking], sleeper_count: Size) -> List<List<Int>> {
-  var pushes = List<List<Int>>()
-  for rocking in rockings { add_pushes(edit pushes, rocking, sleeper_count) }
-  for edit row in pushes {
-    for edit push in row { push = push.clamp(-hardest_push, hardest_push) }
-  }
-
-  pushes
+// The cue for each beat, until the river is calm for good.
+fn all_cues(trip: Voyage) -> List<Cue> {
+  var cues = List<Cue>()
+  for rocking in trip.rockings { add_pushes(edit cues, rocking, trip.place_count) }
+  cues
 }
 
 // Whether everyone hangs at rest, with no bump, from before the last four seconds to the end.
@@ -77,9 +76,7 @@ pub spec fn ends_asleep(beats: [Beat]) -> Bool {
 // Every beat of the piece. Both the sound and the score are made from this.
 pub fn sail(trip: Voyage) -> List<Beat> {
   claim terminates
-  claim every beat in result {
-    deck.is_honest(beat) and beat.offsets.size == trip.sleepers.size
-  }
+  claim every beat in result { deck.is_honest(beat) }
 
   // The piece is all that the deck played, and then four seconds more.
   claim any deck.play(_, _) returned played {
@@ -89,15 +86,20 @@ pub fn sail(trip: Voyage) -> List<Beat> {
   // Nobody is cut off in mid-swing, and no bump is lost in the closing fade.
   claim ends_asleep(result)
 
-  ropes = trip.sleepers.map(sleeper => sleeper.rope)
-  var beats = deck.play(ropes, all_pushes(trip.rockings, ropes.size))
-  beats.grow_by(closing_beats, Beat { offsets: List.filled(ropes.size, 0), bumps: [] })
+  aboard = trip.berths()
+  var beats = deck.play(aboard, all_cues(trip))
+  beats.grow_by(closing_beats, Beat {
+    berths: Frozen.of(aboard),
+    offsets: List.filled(aboard.size, 0),
+    bumps: [],
+  })
+
   beats
 }
 
 // When a bump happens, and who it's between.
-pub fn describe(trip: Voyage, beat: Size, bump: Bump) -> Text {
-  left = trip.sleepers[bump.left].label
-  right = trip.sleepers[bump.left + 1].label
-  "{voyage.format_time(beat)}  {left} | {right}"
+pub fn describe(trip: Voyage, at: Size, beat: Beat, bump: Bump) -> Text {
+  left = trip.sleepers[beat.berths.value[bump.left].sleeper].label
+  right = trip.sleepers[beat.berths.value[bump.left + 1].sleeper].label
+  "{voyage.format_time(at)}  {left} | {right}"
 }

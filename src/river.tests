@@ -2,7 +2,8 @@ import ./deck { Rope }
 import ./voyage { Heading, Strength }
 
 fn pushes_of(lines: Str) -> List<List<Int>> {
-  all_pushes(voyage.parse("deck C4~100 | D4~100 | E4~100\n{lines}").rockings, 3)
+  trip = voyage.parse("deck C4~100 | D4~100 | E4~100\n{lines}")
+  all_cues(trip).map(cue => cue.pushes_on(trip.berths()))
 }
 
 fn first_pushed(lines: Str) -> List<Int?> {
@@ -40,13 +41,14 @@ test "arrows give the direction and the strength" {
 test "lines add up in any order, as far as the boat can heel" {
   expect pushes_of("0:09 wake <\n0:01 barge >") == pushes_of("0:01 barge >\n0:09 wake <")
   expect pushes_of("0:00 log >\n0:00 log >>") == pushes_of("0:00 log >>>")
-  expect pushes_of("0:00 log >>>>>\n".repeat(9)) == [[hardest_push, 0, 0]]
+  expect pushes_of("0:00 log >>>>>\n".repeat(9)) == [[deck.hardest_push, 0, 0]]
   expect pushes_of("0:00 log <<<<<\n".repeat(3)) == [[0, 0, -200_000]]
 }
 
 test "on a calm river nobody stirs" {
-  beats = sail(voyage.parse("deck C4~100 | D4~50"))
-  expect beats == List.filled(32, Beat { offsets: [0, 0], bumps: [] })
+  trip = voyage.parse("deck C4~100 | D4~50")
+  berths = Frozen.of(trip.berths())
+  expect sail(trip) == List.filled(32, Beat { berths, offsets: [0, 0], bumps: [] })
 }
 
 test "the last swing dies away to nothing, and the piece ends four seconds later" {
@@ -129,4 +131,25 @@ test "a line changes no bump before its time, wherever it's written" (
   expect music(ropes, lines.reversed()) == whole
   expect music(ropes, lines[1..]).filter(bump => bump.0 < lines[0].beat)
     == whole.filter(bump => bump.0 < lines[0].beat)
+}
+
+fn swings(text: Str) -> List<List<Int>> { sail(voyage.parse(text)).map(beat => beat.offsets) }
+
+test "a log knocks whoever is nearest its end" {
+  line = "0:01 log {each(">>>", "<<<")}"
+  expect swings("deck - | - | C4~100 | D4~140 | -\n{line}")
+    == swings("deck C4~100 | D4~140\n{line}")
+}
+
+test "a wave takes as long to pass an empty place as a taken one" {
+  (arrow, first_stir) = each((">", 8), ("<", 4))
+  offsets = swings("deck - | - | C4~100 | -\n0:00 wake {arrow.repeat(5)}")
+  expect offsets.find_where(row => row != [0]) == first_stir
+}
+
+test "neighbors across empty places bump after a longer swing" {
+  (empty_places, room) = each((1, 261_111), (2, 422_222))
+  beats = sail(voyage.parse("deck C4~400 | {"- | ".repeat(empty_places)}D4~100\n0:00 log >>>>>"))
+  expect beats.first_where(beat => not beat.bumps.is_empty()) is some(beat)
+    and beat.offsets == [room, 0]
 }

@@ -1,6 +1,6 @@
 // Mixes the bumps and the engine into a WAV file.
 import math { pi }
-import ./deck { Beat, Bump }
+import ./deck { Beat }
 import ./river
 import ./voices { Chime, Engine, sample_rate }
 import ./pitch
@@ -15,20 +15,20 @@ fn loudness(force: Int) -> F64 { 1.0 - 0.55 * (-F64(force) / (0.3 * F64(deck.gap
 data Stereo { left: F64, right: F64 }
 
 // The bow is on the listener's left.
-fn pan(place: Int, sleeper_count: Int) -> Stereo {
-  angle = pi / 2.0 * (0.12 + 0.76 * (F64(place) + 0.5) / F64(sleeper_count))
+fn pan(place: Int, place_count: Int) -> Stereo {
+  angle = pi / 2.0 * (0.12 + 0.76 * (F64(place) + 0.5) / F64(place_count))
   Stereo { left: angle.cos(), right: angle.sin() }
 }
 
-fn strike_all(edit chimes: [Chime], bumps: [Bump], engine: Engine, time: F64) {
-  claim Chime.strike.calls.size == 2 * bumps.size
+fn strike_all(edit chimes: [Chime], beat: Beat, engine: Engine, time: F64) {
+  claim Chime.strike.calls.size == 2 * beat.bumps.size
 
-  if bumps.is_empty() { return }
+  if beat.bumps.is_empty() { return }
 
   var din = voices.Din(chimes, engine, time)
-  for bump in bumps {
-    chimes[bump.left].strike(loudness(bump.force), edit din)
-    chimes[bump.left + 1].strike(loudness(bump.force), edit din)
+  for bump in beat.bumps {
+    chimes[beat.berths.value[bump.left].sleeper].strike(loudness(bump.force), edit din)
+    chimes[beat.berths.value[bump.left + 1].sleeper].strike(loudness(bump.force), edit din)
   }
 }
 
@@ -45,16 +45,16 @@ fn mix<E>(trip: Voyage, beats: [Beat], hear: fn([Stereo]) fails E) {
   var solo = List.filled(samples_per_beat, 0.0)
   var block = List.filled(samples_per_beat, Stereo { left: 0.0, right: 0.0 })
   for at, beat in beats {
-    strike_all(edit chimes, beat.bumps, engine, F64(at) / F64(deck.beats_per_second))
+    strike_all(edit chimes, beat, engine, F64(at) / F64(deck.beats_per_second))
     for i, edit sample in block {
       hum = engine.drone(F64(at * samples_per_beat + i) / F64(sample_rate))
       sample = Stereo { left: hum, right: hum }
     }
 
-    for place, edit chime in chimes {
+    for sleeper, edit chime in chimes {
       if chime.is_silent() { continue }
       chime.ring(edit solo)
-      share = pan(place, trip.sleepers.size)
+      share = pan(trip.sleepers[sleeper].place, trip.place_count)
       for i, edit sample in block {
         sample.left += share.left * solo[i]
         sample.right += share.right * solo[i]

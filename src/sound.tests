@@ -4,10 +4,16 @@ import ./pitch { Key }
 import ./voices { engine_level }
 import ./voyage
 
-// Five seconds on a deck of three, with a bump at each (beat, left, force).
+// A beat in which up to a dozen sleepers hang side by side.
+fn calm_beat() -> Beat {
+  berths = List.filled_by(12, i => deck.Berth { sleeper: i, place: i, rope: 100 })
+  Beat { berths: Frozen.of(berths), offsets: List.filled(12, 0), bumps: [] }
+}
+
+// Five seconds, with a bump at each (beat, left, force).
 fn beats_with(bumps: [(Int, Size, Int)]) -> List<Beat> {
-  var beats = List.filled(8 + river.closing_beats, Beat { offsets: [0, 0, 0], bumps: [] })
-  for (at, left, force) in bumps { beats[at].bumps.push(Bump { left, force }) }
+  var beats = List.filled(8 + river.closing_beats, calm_beat())
+  for (at, left, force) in bumps { beats[at].bumps.push(deck.Bump { left, force }) }
   beats
 }
 
@@ -73,8 +79,8 @@ test "on a deck in unison, every bump makes the note swell" {
 
 // The sound of one beat, in a piece with a bump at each (beat, left, force).
 fn heard_in(beat: Size, trip: Voyage, bumps: [(Int, Size, Int)]) -> List<Stereo> {
-  var beats = List.filled(beat + 1 + river.closing_beats, Beat { offsets: [], bumps: [] })
-  for (at, left, force) in bumps { beats[at].bumps.push(Bump { left, force }) }
+  var beats = List.filled(beat + 1 + river.closing_beats, calm_beat())
+  for (at, left, force) in bumps { beats[at].bumps.push(deck.Bump { left, force }) }
 
   var at = 0
   mix(trip, beats, block => {
@@ -133,13 +139,13 @@ test "a gong's shimmer doesn't cancel a high note that it drifts past within the
 // Three sleepers within two octaves of the engine. Half of their notes are among its overtones.
 fn draw_trio(edit rng: random.Rng) -> Voyage {
   engine = Key(rng.between(21, 84))
-  sleepers = List.filled_by(3, _ => {
+  sleepers = List.filled_by(3, place => {
     step = if rng.below(2) == 0 { [0, 12, 19, 24][rng.below(4)] } else { rng.below(25) }
     voice = voyage.Voice.all[rng.below(3)]
-    voyage.Sleeper { label: "", key: Key(engine + step), rope: 100, voice }
+    voyage.Sleeper { label: "", key: Key(engine + step), rope: 100, voice, place }
   })
 
-  Voyage { title: "", engine, sleepers, rockings: [] }
+  Voyage { title: "", engine, place_count: 3, sleepers, rockings: [] }
 }
 
 // Below C3, two keys can be under 8 Hz apart, and one beat is too short to measure them separately.
@@ -266,4 +272,10 @@ test "with no bumps, the engine drones quietly in both ears until the last four 
 test "a piece that a WAV file can't hold is refused" {
   expect header(178_956).size == 44
   expect header(178_957) fails TooLong {}
+}
+
+test "a sleeper's position in the stereo goes by their place, counting the empty ones" {
+  sparse = voyage.parse("engine A1\ndeck - | - | C5~100 | F5~100 | -")
+  full = voyage.parse("engine A1\ndeck D4~100 | D4~100 | C5~100 | F5~100 | D4~100")
+  expect heard_in(2, sparse, [(2, 0, 0)]) == heard_in(2, full, [(2, 2, 0)])
 }

@@ -1,11 +1,11 @@
 // The notation: a passenger list, and the times when the river rocks the boat.
-import ./deck { Rope, beats_per_second, longest_rope, shortest_rope }
+import ./deck { Berth, Rope, beats_per_second, longest_rope, shortest_rope }
 import ./pitch { Key }
 
 pub type Voice = bell | gong | marimba
 
-// `label` is the name, if there is one, and the pitch as it was written.
-pub data Sleeper { label: Text, key: Key, rope: Rope, voice: Voice }
+// `label` is the name, if there is one, and the pitch as it was written. The bow is place 0.
+pub data Sleeper { label: Text, key: Key, rope: Rope, voice: Voice, place: Size }
 
 pub type Cause = roll | wake | barge | log
 pub type Heading = to_stern | to_bow
@@ -16,7 +16,21 @@ const last_minute = 359
 
 pub data Rocking { beat: Size, cause: Cause, heading: Heading, strength: Strength }
 
-pub data Voyage { title: Text, engine: Key, sleepers: List<Sleeper>, rockings: List<Rocking> }
+pub data Voyage {
+  title: Text,
+  engine: Key,
+  place_count: Size,
+  sleepers: List<Sleeper>,
+  rockings: List<Rocking>,
+}
+
+pub fn Voyage.berths(self) -> List<Berth> {
+  List.filled_by(@sleepers.size, i => Berth {
+    sleeper: i,
+    place: @sleepers[i].place,
+    rope: @sleepers[i].rope,
+  })
+}
 
 pub data Mistake { line_number: Int?, message: Text }
 
@@ -32,7 +46,8 @@ fn mistake(message: Str) -> Mistake { Mistake { line_number: none, message } }
 type Draft {
   title: Text? = none,
   engine: Key? = none,
-  sleepers: List<Sleeper>? = none,
+  place_count: Size? = none,
+  sleepers: List<Sleeper> = [],
   rockings: List<Rocking> = [],
 }
 
@@ -42,9 +57,11 @@ pub fn parse(text: Str) -> Voyage {
     draft.read(line.trim()) catch e { fail Mistake { line_number: index + 1, message: e.message } }
   }
 
-  sleepers = draft.sleepers else fail mistake("there's no deck line, such as: deck D3~180 | A3~120")
-  engine = draft.engine else usual_engine(sleepers)
-  Voyage { title: draft.title else "Hammock Music", engine, sleepers, rockings: draft.rockings }
+  place_count =
+    draft.place_count else fail mistake("there's no deck line, such as: deck D3~180 | A3~120")
+  engine = draft.engine else usual_engine(draft.sleepers)
+  title = draft.title else "Hammock Music"
+  Voyage { title, engine, place_count, sleepers: draft.sleepers, rockings: draft.rockings }
 }
 
 // The lowest sleeper's note, in the octave that starts at A1.
@@ -81,18 +98,24 @@ fn Draft.read(edit self, whole_line: Str) {
       @engine = parse_key(rest)
     }
     "deck" => {
-      if @sleepers is not none {
+      if @place_count is not none {
         fail mistake("there's already a deck, and it takes one line")
       }
 
-      @sleepers = rest.split('|').map(entry => parse_sleeper(entry.trim()))
+      entries = rest.split('|').list()
+      @place_count = entries.size
+      for place, entry in entries {
+        if entry.trim() != "-" { @sleepers.push(parse_sleeper(entry.trim(), place)) }
+      }
+
+      if @sleepers.is_empty() { fail mistake("the deck needs at least one sleeper") }
     }
     else => {
       if not word.bytes[0].is_digit() {
         fail mistake("expected title, engine, deck or a time such as 0:30, but found '{word}'")
       }
 
-      if @sleepers is none { fail mistake("hang the deck before the river rocks it") }
+      if @place_count is none { fail mistake("hang the deck before the river rocks it") }
       @rockings.push(parse_rocking(line))
     }
   }
@@ -104,7 +127,7 @@ fn parse_key(name: Str) -> Key {
 }
 
 // Reads "Dona Iara D3~180 gong". The name and the voice may be left out.
-fn parse_sleeper(entry: Str) -> Sleeper {
+fn parse_sleeper(entry: Str, place: Size) -> Sleeper {
   (before, some(after)) = entry.cut('~')
     else fail mistake("expected a sleeper such as 'Iara D3~180', but found '{entry}'")
 
@@ -116,7 +139,7 @@ fn parse_sleeper(entry: Str) -> Sleeper {
 
   name = (voice_name else "bell").trim()
   voice = Voice.from_name(name) else fail mistake("'{name}' isn't bell, gong or marimba")
-  Sleeper { label: before.trim(), key, rope, voice }
+  Sleeper { label: before.trim(), key, rope, voice, place }
 }
 
 fn parse_rope(length: Str) -> Rope? { Rope.of(try length.parse_digits(10)) }

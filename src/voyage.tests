@@ -3,7 +3,7 @@ const example = """
   title Night boat #3
   engine\tG1
 
-  deck Dona Iara D3~180 gong | F#4~90|Zé Bb4~10  marimba  // from the bow
+  deck Dona Iara D3~180 gong | F#4~90|-|Zé Bb4~10  marimba  // from the bow
   1:05.5 barge >>>
   0:02   log   <
   """
@@ -12,10 +12,11 @@ test "every part of the notation is read" {
   expect parse(example) == Voyage {
     title: "Night boat #3",
     engine: 31,
+    place_count: 4,
     sleepers: [
-      Sleeper { label: "Dona Iara D3", key: 50, rope: 180, voice: :gong },
-      Sleeper { label: "F#4", key: 66, rope: 90, voice: :bell },
-      Sleeper { label: "Zé Bb4", key: 70, rope: 10, voice: :marimba },
+      Sleeper { label: "Dona Iara D3", key: 50, rope: 180, voice: :gong, place: 0 },
+      Sleeper { label: "F#4", key: 66, rope: 90, voice: :bell, place: 1 },
+      Sleeper { label: "Zé Bb4", key: 70, rope: 10, voice: :marimba, place: 3 },
     ],
     rockings: [
       Rocking { beat: 524, cause: :barge, heading: :to_stern, strength: 3 },
@@ -43,6 +44,8 @@ test "a mistake is reported with its line" {
     ("", "there's no deck line"),
     ("\ndeck", "line 2: expected a sleeper"),
     ("deck D3~100 |", "line 1: expected a sleeper"),
+    ("deck - | -", "line 1: the deck needs at least one sleeper"),
+    ("deck D3~100 | --", "line 1: expected a sleeper"),
     ("deck D3~100 A3~100", "line 1: put a | between"),
     ("deck H3~100", "line 1: 'H3' isn't a pitch"),
     ("deck ~100", "line 1: '' isn't a pitch"),
