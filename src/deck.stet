@@ -2,7 +2,7 @@
 //
 // Everything here is a whole number, and every rounding is toward rest. That's why the deck can be
 // proved to settle.
-part deck_lemmas
+part deck_boarding, deck_lemmas
 
 pub const beats_per_second = 8
 
@@ -113,7 +113,13 @@ pub data Bump { left: Size, force: Int }
 
 // Who is aboard, where each of them hangs at the end of a beat, and who bumps there, from the bow
 // to the stern. An empty place has no entry, so neighbors are always next to each other here.
-pub data Beat { berths: Frozen<List<Berth>>, offsets: List<Int>, bumps: List<Bump> }
+// The moves came at the beat's start, and are in the order that they're listed.
+pub data Beat {
+  berths: Frozen<List<Berth>>,
+  offsets: List<Int>,
+  bumps: List<Bump>,
+  moves: List<Move> = [],
+}
 
 // The rules of a beat: nobody has passed through a neighbor, every bump is between two neighbors
 // who touch, every two who touch have a bump, and no pair has two.
@@ -320,23 +326,37 @@ fn step(berths: Frozen<List<Berth>>, edit row: [Hammock], edit quiet_beats: Size
   beat
 }
 
-// Leaves the row alone until everyone is still.
-fn settle(berths: Frozen<List<Berth>>, edit row: [Hammock], edit quiet_beats: Size) -> List<Beat> {
-  proved require runs_from_bow(berths.value) and berths.size == row.size
+// There's a hammock in `row` for each of `berths`. Those who are waiting aren't aboard yet.
+type Deck { berths: Frozen<List<Berth>>, row: List<Hammock>, waiting: List<Berth> = [] }
+
+spec fn Deck.is_shipshape(self) -> Bool {
+  runs_from_bow(@berths.value) and hangs_in_order(@berths.value, @row)
+}
+
+// Leaves the deck alone until everyone is still, and nobody is waiting.
+fn settle(edit deck: Deck, edit quiet_beats: Size) -> List<Beat> {
+  proved require deck.is_shipshape()
   claim terminates
-  claim every hammock in row { hammock.offset == 0 and hammock.speed == 0 }
-  claim every beat in result { is_honest(beat) and beat.berths == berths }
+  claim every hammock in deck.row { hammock.offset == 0 and hammock.speed == 0 }
+  claim deck.waiting.is_empty()
+  claim every beat in result { is_honest(beat) }
+  claim if (old deck).waiting.is_empty() {
+    every beat in result { beat.berths == (old deck).berths }
+  }
+
   claim if result.last() is some(last) {
-    last.offsets == row.map(hammock => hammock.offset)
+    last.offsets == deck.row.map(hammock => hammock.offset)
   } else {
-    row == old row
+    deck.row == (old deck).row
   }
 
   var beats = List<Beat>()
-  while row.any(hammock => not hammock.is_still()) {
-    decreases total_energy(row)
+  while deck.row.any(hammock => not hammock.is_still()) or not deck.waiting.is_empty() {
+    decreases total_energy(deck.row) + deck.waiting.size
+    invariant deck.is_shipshape()
 
-    beats.push(step(berths, edit row, edit quiet_beats))
+    moves = deck.admit_waiting()
+    beats.push(Beat { ..step(deck.berths, edit deck.row, edit quiet_beats), moves })
   }
 
   beats
@@ -344,7 +364,13 @@ fn settle(berths: Frozen<List<Berth>>, edit row: [Hammock], edit quiet_beats: Si
 
 // What happens to the deck in one beat. There's a push for each place, empty or not, and each knock
 // goes to whoever is nearest its end.
-pub data Cue { pushes: List<Int>, bow_knock: Int = 0, stern_knock: Int = 0 }
+pub data Cue {
+  leaving: List<Berth> = [],
+  arriving: List<Berth> = [],
+  pushes: List<Int>,
+  bow_knock: Int = 0,
+  stern_knock: Int = 0,
+}
 
 // The boat can only heel so hard, however many things rock it at once.
 pub const hardest_push = 2 * gap
@@ -358,30 +384,58 @@ pub fn Cue.pushes_on(self, berths: [Berth]) -> List<Int> {
   pushes
 }
 
+// One beat: its leavings, then its boardings, and then the deck moves.
+fn follow(edit deck: Deck, cue: Cue, edit quiet_beats: Size) -> Beat {
+  proved require deck.is_shipshape()
+  claim deck.is_shipshape() and is_honest(result)
+  claim result.berths == deck.berths and result.offsets == deck.row.map(hammock => hammock.offset)
+  claim if cue.moves_nobody() and (old deck).waiting.is_empty() {
+    deck.berths == (old deck).berths and deck.waiting.is_empty()
+  }
+
+  moves = deck.exchange(cue.leaving, cue.arriving)
+
+  // A push on an empty place counts too, or who is aboard would change how fast the others settle.
+  pushes = cue.pushes_on(deck.berths.value)
+  if pushes.any(push => push != 0) { quiet_beats = 0 }
+  for i, berth in deck.berths.value { deck.row[i].speed += pushes[berth.place] }
+  Beat { ..step(deck.berths, edit deck.row, edit quiet_beats), moves }
+}
+
+spec fn Cue.moves_nobody(self) -> Bool { @leaving.size == 0 and @arriving.size == 0 }
+
 // Starts with everyone asleep, follows a cue on each beat, and then leaves the hammocks alone until
 // they're all still again.
 pub fn play(aboard: [Berth], cues: [Cue]) -> List<Beat> {
   require every i in 1..aboard.size { aboard[i - 1].place < aboard[i].place }
   claim terminates
-  claim every beat in result { is_honest(beat) and beat.berths.value == aboard }
+  claim every beat in result { is_honest(beat) }
   claim result.size >= cues.size
   claim if result.last() is some(last) { is_asleep(last) }
 
-  // A beat doesn't show speeds, so this is what says that they're all zero at the end.
-  claim any settle(_, _, _) returned settling { result[cues.size..] == settling }
-
-  berths = Frozen.of(copy aboard)
-  var row = aboard.map(berth => Hammock { rope: berth.rope })
-  var beats = List<Beat>(), quiet_beats: Size = 0
-  for at, cue in cues {
-    invariant beats.size == at
-    invariant if at > 0 { beats[at - 1].offsets == row.map(hammock => hammock.offset) }
-
-    pushes = cue.pushes_on(aboard)
-    if pushes.any(push => push != 0) { quiet_beats = 0 }
-    for i, berth in aboard { row[i].speed += pushes[berth.place] }
-    beats.push(step(berths, edit row, edit quiet_beats))
+  // Nobody comes or goes unless a cue says that somebody does.
+  spec is_nonstop = every cue in cues { cue.moves_nobody() }
+  claim if is_nonstop {
+    every beat in result { beat.berths.value == aboard }
   }
 
-  beats + settle(berths, edit row, edit quiet_beats)
+  // A beat doesn't show speeds or who is waiting, so this is what says that none are left at the
+  // end.
+  claim any settle(_, _) returned settling { result[cues.size..] == settling }
+
+  row = aboard.map(berth => Hammock { rope: berth.rope })
+  var deck = Deck { berths: Frozen.of(copy aboard), row }
+  var beats = List<Beat>(), quiet_beats: Size = 0
+  for at, cue in cues {
+    invariant beats.size == at and deck.is_shipshape()
+    invariant if at > 0 {
+      beats[at - 1].offsets == deck.row.map(hammock => hammock.offset)
+    }
+
+    invariant if is_nonstop { deck.berths.value == aboard and deck.waiting.is_empty() }
+
+    beats.push(follow(edit deck, cue, edit quiet_beats))
+  }
+
+  beats + settle(edit deck, edit quiet_beats)
 }

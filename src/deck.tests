@@ -96,3 +96,34 @@ test "a later push doesn't change the music before it" {
   with_more = play_row([90, 140, 200], first + List.filled(200, [0, 0, 0]) + first)
   expect with_more[..201] == alone[..201]
 }
+
+fn berth_at(place: Size) -> Berth { Berth { sleeper: place, place, rope: 100 } }
+
+test "a newcomer waits for a hammock that's touching, over or past their place, and no other" {
+  (place, side, room) = each((3, 1, gap), (1, -1, gap), (4, 1, 261_111), (0, -1, 261_111))
+  beyond = each(-1, 0, 1, 9 * gap)
+  swinger = Hammock { rope: 100, offset: side * (room + beyond), speed: 5 }
+  var deck = Deck { berths: Frozen.of([berth_at(2)]), row: [swinger] }
+  moves = deck.exchange([], [berth_at(place)])
+  if beyond < 0 {
+    expect moves == [Move { berth: berth_at(place), outcome: :boards }]
+    expect deck.row.has(swinger) and deck.row.has(Hammock { rope: 100 })
+  } else {
+    expect moves.is_empty() and deck.row == [swinger] and deck.waiting == [berth_at(place)]
+  }
+}
+
+test "a leave on the first beat with room still misses the boat" {
+  var deck = Deck { berths: Frozen.of([]), row: [], waiting: [berth_at(0)] }
+  expect deck.exchange([berth_at(0)], []) == [Move { berth: berth_at(0), outcome: :misses }]
+  expect deck.row.is_empty() and deck.waiting.is_empty()
+}
+
+test "somebody who is waiting when the last swing dies still boards" {
+  row: List<Hammock> = [Hammock { rope: 100, offset: gap }]
+  var deck = Deck { berths: Frozen.of([berth_at(0)]), row, waiting: [berth_at(1)] }
+  var quiet_beats: Size = 1_000_000  // So drowsy that one beat stops any swing.
+  beats = settle(edit deck, edit quiet_beats)
+  expect beats.map(beat => beat.offsets) == [[0], [0, 0]]
+  expect beats[1].moves == [Move { berth: berth_at(1), outcome: :boards }]
+}

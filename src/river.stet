@@ -88,12 +88,9 @@ pub fn sail(trip: Voyage) -> List<Beat> {
 
   aboard = trip.berths()
   var beats = deck.play(aboard, all_cues(trip))
-  beats.grow_by(closing_beats, Beat {
-    berths: Frozen.of(aboard),
-    offsets: List.filled(aboard.size, 0),
-    bumps: [],
-  })
-
+  berths = beats.last()?.berths else Frozen.of(aboard)
+  asleep = Beat { berths, offsets: List.filled(berths.value.size, 0), bumps: [] }
+  beats.grow_by(closing_beats, asleep)
   beats
 }
 
