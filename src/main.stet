@@ -20,6 +20,11 @@ Options is cli.Cli { voyage as "VOYAGE", wav as "--wav FILE", svg as "--svg FILE
 fn print_bumps(trip: Voyage, beats: [Beat]) {
   io.with_stdout(add => {
     for at, beat in beats {
+      for move in beat.moves {
+        label = trip.sleepers[move.berth.sleeper].label
+        add("{voyage.format_time(at)}  {label} {move.outcome.words}\n")
+      }
+
       for bump in beat.bumps { add("{river.describe(trip, at, beat, bump)}\n") }
     }
   })

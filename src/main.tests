@@ -106,3 +106,121 @@ test "a full disk leaves the old sound, and no score is saved after it" with sce
     expect run_command("calm --svg a.svg") == CommandResult {}
   })
 }
+
+fn expect_list(text: Str, list: Str) {
+  with_tool(() => {
+    write_file("voyage", text)
+    expect run_command("voyage") == CommandResult { stdout: "{list}\n" }
+  })
+}
+
+test "a beat lists its leavings and then its boardings, each from the bow, and a log may find nobody"
+    with scenarios {
+  text = """
+    deck Ana C4~100 | - | Caio G4~140
+    0:20 leave 2
+    0:10 board 3 Davi A4~90 marimba
+    0:10 board 2 Bia E4~120 gong
+    0:10.06 leave 3
+    0:20 leave 3
+    0:20 leave 1
+    0:25 log >>>>>
+    0:30 board 1 F3~200
+    """
+  list = """
+    0:10.000  Caio G4 leaves
+    0:10.000  Bia E4 boards
+    0:10.000  Davi A4 boards
+    0:20.000  Ana C4 leaves
+    0:20.000  Bia E4 leaves
+    0:20.000  Davi A4 leaves
+    0:30.000  F3 boards
+    """
+  expect_list(text, list)
+}
+
+test "a newcomer takes a place in the beat when it's left" with scenarios {
+  text = """
+    deck Ana C4~100 | Bia E4~140
+    0:01 log >>
+    1:00 log >>
+    1:00 board 2 Rosa F4~140 gong
+    1:00 leave 2
+    """
+  list = """
+    0:01.250  Ana C4 | Bia E4
+    0:04.125  Ana C4 | Bia E4
+    0:07.125  Ana C4 | Bia E4
+    0:10.125  Ana C4 | Bia E4
+    0:13.250  Ana C4 | Bia E4
+    0:16.500  Ana C4 | Bia E4
+    1:00.000  Bia E4 leaves
+    1:00.000  Rosa F4 boards
+    1:00.250  Ana C4 | Rosa F4
+    1:03.125  Ana C4 | Rosa F4
+    1:06.125  Ana C4 | Rosa F4
+    1:09.125  Ana C4 | Rosa F4
+    1:12.250  Ana C4 | Rosa F4
+    1:15.500  Ana C4 | Rosa F4
+    """
+  expect_list(text, list)
+}
+
+test "neighbors across an empty place need a harder knock to bump" with scenarios {
+  text = """
+    deck - | Ana C4~100 | - | Bia E4~100 | -
+    0:01 log >>
+    1:00 log >>>>
+    1:02 leave 4
+    """
+  list = """
+    1:00.375  Ana C4 | Bia E4
+    1:02.000  Bia E4 leaves
+    """
+  expect_list(text, list)
+}
+
+test "a newcomer waits for room, and is listed when they board" with scenarios {
+  text = """
+    deck Ana C4~100 | -
+    0:01 log >>>
+    0:02 board 2 Bia E4~100
+    0:06 leave 1
+    """
+  list = """
+    0:02.875  Bia E4 boards
+    0:05.125  Ana C4 | Bia E4
+    0:06.000  Ana C4 leaves
+    """
+  expect_list(text, list)
+}
+
+test "a newcomer whose leave comes before there's room misses the boat" with scenarios {
+  text = """
+    deck Ana C4~400 | - | -
+    0:01 log >>>>>
+    0:02 board 2 Bia E4~100
+    0:03 leave 2
+    """
+  list = """
+    0:03.000  Bia E4 misses the boat
+    """
+  expect_list(text, list)
+}
+
+test "a newcomer feels the rest of a wave that has passed empty places" with scenarios {
+  text = """
+    deck Ana C4~100 | - | - | - | - | - | - | - | Bia E4~60 | -
+    0:00 wake >>>>>
+    0:00 leave 1
+    0:05 board 10 Rosa G4~300
+    0:10 leave 9
+    """
+  list = """
+    0:00.000  Ana C4 leaves
+    0:05.000  Rosa G4 boards
+    0:08.000  Bia E4 | Rosa G4
+    0:10.000  Bia E4 leaves
+    """
+  expect_list(text, list)
+}

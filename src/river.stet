@@ -60,10 +60,22 @@ fn add_pushes(edit cues: List<Cue>, rocking: Rocking, place_count: Size) {
   }
 }
 
-// The cue for each beat, until the river is calm for good.
+// The cue for each beat, until the river is calm for good and the last `board` or `leave` has come.
 fn all_cues(trip: Voyage) -> List<Cue> {
   var cues = List<Cue>()
   for rocking in trip.rockings { add_pushes(edit cues, rocking, trip.place_count) }
+  for i, sleeper in trip.sleepers {
+    if sleeper.boards_at is some(beat) {
+      grow_to_hold(edit cues, beat, trip.place_count)
+      cues[beat].arriving.push(trip.berth(i))
+    }
+
+    if sleeper.leaves_at is some(beat) {
+      grow_to_hold(edit cues, beat, trip.place_count)
+      cues[beat].leaving.push(trip.berth(i))
+    }
+  }
+
   cues
 }
 
@@ -86,7 +98,7 @@ pub fn sail(trip: Voyage) -> List<Beat> {
   // Nobody is cut off in mid-swing, and no bump is lost in the closing fade.
   claim ends_asleep(result)
 
-  aboard = trip.berths()
+  aboard = trip.first_berths()
   var beats = deck.play(aboard, all_cues(trip))
   berths = beats.last()?.berths else Frozen.of(aboard)
   asleep = Beat { berths, offsets: List.filled(berths.value.size, 0), bumps: [] }

@@ -3,7 +3,7 @@ import ./voyage { Heading, Strength }
 
 fn pushes_of(lines: Str) -> List<List<Int>> {
   trip = voyage.parse("deck C4~100 | D4~100 | E4~100\n{lines}")
-  all_cues(trip).map(cue => cue.pushes_on(trip.berths()))
+  all_cues(trip).map(cue => cue.pushes_on(trip.first_berths()))
 }
 
 fn first_pushed(lines: Str) -> List<Int?> {
@@ -47,7 +47,7 @@ test "lines add up in any order, as far as the boat can heel" {
 
 test "on a calm river nobody stirs" {
   trip = voyage.parse("deck C4~100 | D4~50")
-  berths = Frozen.of(trip.berths())
+  berths = Frozen.of(trip.first_berths())
   expect sail(trip) == List.filled(32, Beat { berths, offsets: [0, 0], bumps: [] })
 }
 

@@ -5,7 +5,15 @@ import ./pitch { Key }
 pub type Voice = bell | gong | marimba
 
 // `label` is the name, if there is one, and the pitch as it was written. The bow is place 0.
-pub data Sleeper { label: Text, key: Key, rope: Rope, voice: Voice, place: Size }
+pub data Sleeper {
+  label: Text,
+  key: Key,
+  rope: Rope,
+  voice: Voice,
+  place: Size,
+  boards_at: Size? = none,  // The beat as it's written, or none for a sleeper in the deck line.
+  leaves_at: Size? = none,
+}
 
 pub type Cause = roll | wake | barge | log
 pub type Heading = to_stern | to_bow
@@ -16,6 +24,7 @@ const last_minute = 359
 
 pub data Rocking { beat: Size, cause: Cause, heading: Heading, strength: Strength }
 
+// The sleepers are those of the deck line, and then the newcomers in the order that they come.
 pub data Voyage {
   title: Text,
   engine: Key,
@@ -24,12 +33,13 @@ pub data Voyage {
   rockings: List<Rocking>,
 }
 
-pub fn Voyage.berths(self) -> List<Berth> {
-  List.filled_by(@sleepers.size, i => Berth {
-    sleeper: i,
-    place: @sleepers[i].place,
-    rope: @sleepers[i].rope,
-  })
+pub fn Voyage.berth(self, sleeper: Size) -> Berth {
+  Berth { sleeper, place: @sleepers[sleeper].place, rope: @sleepers[sleeper].rope }
+}
+
+// Those who hang in the deck line.
+pub fn Voyage.first_berths(self) -> List<Berth> {
+  List.filled_by(@sleepers.count(sleeper => sleeper.boards_at is none), i => @berth(i))
 }
 
 pub data Mistake { line_number: Int?, message: Text }
@@ -42,6 +52,10 @@ Mistake is Shown {
 
 fn mistake(message: Str) -> Mistake { Mistake { line_number: none, message } }
 
+// A `board` line with its newcomer, or a `leave` line with none. Its place counts from 1, and
+// hasn't been checked.
+data Booking { line_number: Int, beat: Size, place_number: Int, newcomer: Sleeper? }
+
 // The lines that have been read so far.
 type Draft {
   title: Text? = none,
@@ -49,20 +63,59 @@ type Draft {
   place_count: Size? = none,
   sleepers: List<Sleeper> = [],
   rockings: List<Rocking> = [],
+  bookings: List<Booking> = [],
 }
 
 pub fn parse(text: Str) -> Voyage {
   var draft = Draft {}
   for index, line in text.trim_prefix("\u{feff}").lines() {
-    draft.read(line.trim()) catch e { fail Mistake { line_number: index + 1, message: e.message } }
+    draft.read(line.trim(), index + 1) catch e {
+      fail Mistake { line_number: index + 1, message: e.message }
+    }
   }
 
   place_count =
     draft.place_count else fail mistake("there's no deck line, such as: deck D3~180 | A3~120")
   engine = draft.engine else usual_engine(draft.sleepers)
   title = draft.title else "Hammock Music"
-  Voyage { title, engine, place_count, sleepers: draft.sleepers, rockings: draft.rockings }
+  sleepers = passenger_list(draft.sleepers, draft.bookings, place_count)
+  Voyage { title, engine, place_count, sleepers, rockings: draft.rockings }
 }
+
+// Adds the newcomers to the deck line's sleepers, and finds whom each `leave` is for.
+fn passenger_list(
+  take sleepers: List<Sleeper>,
+  bookings: [Booking],
+  place_count: Size,
+) -> List<Sleeper> {
+  var holders = List<Size?>.filled(place_count, none)
+  for i, sleeper in sleepers { holders[sleeper.place] = i }
+
+  // Within a beat, leavings come first, and then the order of the lines.
+  for booking in bookings.sorted_by(booking => (booking.beat, booking.newcomer is not none)) {
+    number = booking.place_number
+    if not (1 <= number <= place_count) {
+      fail booking.refuse("there's no place {number}, since they go from 1 to {place_count}")
+    }
+
+    place = number - 1
+    if booking.newcomer is some(newcomer) {
+      if holders[place] is some(i) {
+        fail booking.refuse("place {number} is taken by {sleepers[i].label} at that time")
+      }
+
+      holders[place] = sleepers.size
+      sleepers.push(Sleeper { ..newcomer, place, boards_at: booking.beat })
+    } else {
+      i = holders[place].take() else fail booking.refuse("place {number} is empty at that time")
+      sleepers[i].leaves_at = booking.beat
+    }
+  }
+
+  sleepers
+}
+
+fn Booking.refuse(self, message: Str) -> Mistake { Mistake { line_number: @line_number, message } }
 
 // The lowest sleeper's note, in the octave that starts at A1.
 fn usual_engine(sleepers: [Sleeper]) -> Key {
@@ -73,7 +126,7 @@ fn usual_engine(sleepers: [Sleeper]) -> Key {
 // An editor may show any of these as the end of a line.
 const other_line_breaks: List<Text> = ["\r", "\u{b}", "\u{c}", "\u{85}", "\u{2028}", "\u{2029}"]
 
-fn Draft.read(edit self, whole_line: Str) {
+fn Draft.read(edit self, whole_line: Str, line_number: Int) {
   if other_line_breaks.any(line_break => whole_line.contains(line_break)) {
     fail mistake("there's an unusual line break here, so save the voyage with LF or CR LF")
   }
@@ -116,7 +169,11 @@ fn Draft.read(edit self, whole_line: Str) {
       }
 
       if @place_count is none { fail mistake("hang the deck before the river rocks it") }
-      @rockings.push(parse_rocking(line))
+      if rest.cut(' ').0 is "board" | "leave" {
+        @bookings.push(parse_booking(word, rest, line_number))
+      } else {
+        @rockings.push(parse_rocking(line))
+      }
     }
   }
 }
@@ -144,14 +201,41 @@ fn parse_sleeper(entry: Str, place: Size) -> Sleeper {
 
 fn parse_rope(length: Str) -> Rope? { Rope.of(try length.parse_digits(10)) }
 
+fn parse_beat(time: Str) -> Size {
+  parse_time(time)
+    else fail mistake("'{time}' isn't a time under six hours, such as 0:30, 1:05.5 or 90:00")
+}
+
+// Reads "board 2 Bia E4~120 gong" or "leave 3".
+fn parse_booking(time: Str, words: Str, line_number: Int) -> Booking {
+  beat = parse_beat(time)
+  (verb, after) = words.cut(' ')
+  (digits, entry) = (after else "").trim().cut(' ')
+  place_number = parse_place_number(digits)
+    else fail mistake("expected the number of a place after {verb}, but found '{digits}'")
+
+  if verb == "leave" {
+    if entry is not none {
+      fail mistake("leave takes only a place, such as: 1:30 leave 3")
+    }
+
+    return Booking { line_number, beat, place_number, newcomer: none }
+  }
+
+  if words.has('|') { fail mistake("board takes one sleeper, so give each a line") }
+
+  // The newcomer is given their place once it's been checked.
+  Booking { line_number, beat, place_number, newcomer: parse_sleeper((entry else "").trim(), 0) }
+}
+
+fn parse_place_number(digits: Str) -> Int? { Int.of(try digits.parse_digits(10)) }
+
 // Reads "1:05 barge >>>".
 fn parse_rocking(line: Str) -> Rocking {
   [time, name, arrows] = line.words().list()
     else fail mistake("expected a time, a cause and arrows, such as: 0:30 barge >>>")
 
-  beat = parse_time(time)
-    else fail mistake("'{time}' isn't a time under six hours, such as 0:30, 1:05.5 or 90:00")
-
+  beat = parse_beat(time)
   cause = Cause.from_name(name) else fail mistake("'{name}' isn't roll, wake, barge or log")
   heading: Heading = if arrows.starts_with(">") { :to_stern } else { :to_bow }
   if Strength.of(arrows.size) is some(strength) and arrows == arrows_for(heading, strength) {

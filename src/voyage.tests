@@ -5,7 +5,9 @@ const example = """
 
   deck Dona Iara D3~180 gong | F#4~90|-|Zé Bb4~10  marimba  // from the bow
   1:05.5 barge >>>
+  1:30   leave 3
   0:02   log   <
+  0:40   board  3  Seu Chico C2~120 gong
   """
 
 test "every part of the notation is read" {
@@ -17,6 +19,15 @@ test "every part of the notation is read" {
       Sleeper { label: "Dona Iara D3", key: 50, rope: 180, voice: :gong, place: 0 },
       Sleeper { label: "F#4", key: 66, rope: 90, voice: :bell, place: 1 },
       Sleeper { label: "Zé Bb4", key: 70, rope: 10, voice: :marimba, place: 3 },
+      Sleeper {
+        label: "Seu Chico C2",
+        key: 36,
+        rope: 120,
+        voice: :gong,
+        place: 2,
+        boards_at: 320,
+        leaves_at: 720,
+      },
     ],
     rockings: [
       Rocking { beat: 524, cause: :barge, heading: :to_stern, strength: 3 },
@@ -32,6 +43,7 @@ test "a file from Windows reads the same" {
 test "the engine takes the lowest sleeper's note unless it's given one" {
   expect parse("deck A4~100 | D3~100").engine == 38
   expect parse("deck A0~100").engine == 33
+  expect parse("deck D3~100 | -\n0:00 board 2 C2~100\n0:00 leave 1").engine == 38
 }
 
 fn complaint(text: Str) -> Text {
@@ -70,6 +82,35 @@ test "a mistake is reported with its line" {
   )
 
   expect complaint(text).first_bytes(start.size) == start
+}
+
+test "a mistake in a boarding or a leaving goes by the written times, and has its line" {
+  (lines, start) = each(
+    (
+      "0:30 board 2 Bia E4~100\n0:10 board 2 Rosa G4~150\n0:40 leave 2",
+      "line 2: place 2 is taken by Rosa G4",
+    ),
+    ("0:10 board 2 Bia E4~100\n0:10 leave 2", "line 3: place 2 is empty"),
+    ("0:10.05 board 2 E4~100\n0:10 board 2 G4~100", "line 3: place 2 is taken by E4"),
+    ("0:10 board 1 E4~100\n0:10.06 leave 1", "no mistake"),
+    ("0:10 board 1 E4~100\n0:10.07 leave 1", "line 2: place 1 is taken by Ana C4"),
+    ("0:10 leave 1\n0:10 leave 1", "line 3: place 1 is empty"),
+    ("0:20 leave 3\n0:10 leave 2", "line 3: place 2 is empty"),
+    ("0:10 leave 0", "line 2: there's no place 0"),
+    ("0:10 board 3 E4~100", "line 2: there's no place 3"),
+    ("0:10 leave 9223372036854775808", "line 2: expected the number of a place"),
+    ("0:10 leave -1", "line 2: expected the number of a place"),
+    ("0:10 leave", "line 2: expected the number of a place"),
+    ("0:10 board E4~100", "line 2: expected the number of a place"),
+    ("0:10 leave 1 Ana", "line 2: leave takes only a place"),
+    ("0:10 board 2", "line 2: expected a sleeper"),
+    ("0:10 board 2 -", "line 2: expected a sleeper"),
+    ("0:10 board 2 - | E4~100", "line 2: board takes one sleeper"),
+    ("0:10 board 2 E4~9", "line 2: '9' isn't a rope"),
+    ("360:00 leave 1", "line 2: '360:00' isn't a time"),
+  )
+
+  expect complaint("deck Ana C4~100 | -\n{lines}").first_bytes(start.size) == start
 }
 
 test "blank lines and comments count toward a mistake's line, and the first mistake is reported" {
