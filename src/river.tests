@@ -153,3 +153,33 @@ test "neighbors across empty places bump after a longer swing" {
   expect beats.first_where(beat => not beat.bumps.is_empty()) is some(beat)
     and beat.offsets == [room, 0]
 }
+
+test "a boarding or a leaving changes no swing or bump before its time" (
+  ropes: [Rope; 3],
+  line: Line,
+  at: EarlyBeat,
+  is_leaving: Bool,
+) {
+  arrows = voyage.arrows_for(line.heading, line.strength)
+  rocking = "{voyage.format_time(line.beat)} {line.cause.name} {arrows}"
+  text = "deck C4~{ropes[0]} | - | C4~{ropes[1]} | C4~{ropes[2]}\n0:00 log <<<<<\n{rocking}\n"
+  booking = if is_leaving { "leave 3" } else { "board 2 D4~100" }
+  without = sail(voyage.parse(text))
+  with_it = sail(voyage.parse("{text}{voyage.format_time(at)} {booking}"))
+  end = min(at, without.size)
+  expect with_it[..end] == without[..end]
+  expect with_it[end..at].all(beat => beat.bumps.is_empty())
+}
+
+test "somebody who comes and goes out of reach doesn't change how another settles" {
+  text = "deck C4~300{" | -".repeat(30)}\n0:00 wake >>>\n"
+  alone = swings(text).map(row => row[0])
+  visited = swings("{text}0:05 board 31 D4~100\n0:{each(10, 17)} leave 31").map(row => row[0])
+  expect visited == alone
+}
+
+test "the closing four seconds come after the last boarding or leaving" {
+  beats = sail(voyage.parse("deck C4~100 | -\n0:10 {each("leave 1", "board 2 D4~100")}"))
+  expect beats.size == 81 + 32 and beats[80].moves.size == 1
+  expect beats[81..].all(beat => beat.moves.is_empty() and beat.berths == beats[80].berths)
+}
