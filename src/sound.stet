@@ -1,6 +1,6 @@
 // Mixes the bumps and the engine into a WAV file.
 import math { pi }
-import ./deck { Beat }
+import ./deck { Beat, Berth }
 import ./river
 import ./voices { Chime, Engine, sample_rate }
 import ./pitch
@@ -20,12 +20,30 @@ fn pan(place: Int, place_count: Int) -> Stereo {
   Stereo { left: angle.cos(), right: angle.sin() }
 }
 
-fn strike_all(edit chimes: [Chime], beat: Beat, engine: Engine, time: F64) {
+fn chime_for(trip: Voyage, berth: Berth) -> Chime {
+  sleeper = trip.sleepers[berth.sleeper]
+  Chime(sleeper.voice, sleeper.key)
+}
+
+// Each sleeper has their own chime from when they board. A leaver's rings out, and is then dropped,
+// so that a beat's work doesn't grow with everybody who has ever been aboard.
+fn change_chimes(edit chimes: Map<Size, Chime>, trip: Voyage, at: Size, beat: Beat) {
+  chimes.retain((sleeper, chime) => {
+    has_left = trip.sleepers[sleeper].leaves_at is some(leaving) and leaving <= at
+    not (has_left and chime.is_silent())
+  })
+
+  for move in beat.moves {
+    if move.outcome is :boards { chimes[move.berth.sleeper] = chime_for(trip, move.berth) }
+  }
+}
+
+fn strike_all(edit chimes: Map<Size, Chime>, beat: Beat, engine: Engine, time: F64) {
   claim Chime.strike.calls.size == 2 * beat.bumps.size
 
   if beat.bumps.is_empty() { return }
 
-  var din = voices.Din(chimes, engine, time)
+  var din = voices.Din(chimes.values(), engine, time)
   for bump in beat.bumps {
     chimes[beat.berths.value[bump.left].sleeper].strike(loudness(bump.force), edit din)
     chimes[beat.berths.value[bump.left + 1].sleeper].strike(loudness(bump.force), edit din)
@@ -41,10 +59,11 @@ fn mix<E>(trip: Voyage, beats: [Beat], hear: fn([Stereo]) fails E) {
 
   engine = Engine { hertz: pitch.hertz(trip.engine) }
   closing_samples = river.closing_beats * samples_per_beat
-  var chimes = trip.sleepers.map(sleeper => Chime(sleeper.voice, sleeper.key))
+  var chimes = Map.of(trip.first_berths(), berth => (berth.sleeper, chime_for(trip, berth)))
   var solo = List.filled(samples_per_beat, 0.0)
   var block = List.filled(samples_per_beat, Stereo { left: 0.0, right: 0.0 })
   for at, beat in beats {
+    change_chimes(edit chimes, trip, at, beat)
     strike_all(edit chimes, beat, engine, F64(at) / F64(deck.beats_per_second))
     for i, edit sample in block {
       hum = engine.drone(F64(at * samples_per_beat + i) / F64(sample_rate))

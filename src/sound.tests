@@ -81,7 +81,10 @@ test "on a deck in unison, every bump makes the note swell" {
 fn heard_in(beat: Size, trip: Voyage, bumps: [(Int, Size, Int)]) -> List<Stereo> {
   var beats = List.filled(beat + 1 + river.closing_beats, calm_beat())
   for (at, left, force) in bumps { beats[at].bumps.push(deck.Bump { left, force }) }
+  block_at(beat, trip, beats)
+}
 
+fn block_at(beat: Size, trip: Voyage, beats: [Beat]) -> List<Stereo> {
   var at = 0
   mix(trip, beats, block => {
     if at == beat { fail Heard { block: copy block } }
@@ -278,4 +281,34 @@ test "a sleeper's position in the stereo goes by their place, counting the empty
   sparse = voyage.parse("engine A1\ndeck - | - | C5~100 | F5~100 | -")
   full = voyage.parse("engine A1\ndeck D4~100 | D4~100 | C5~100 | F5~100 | D4~100")
   expect heard_in(2, sparse, [(2, 0, 0)]) == heard_in(2, full, [(2, 2, 0)])
+}
+
+// One beat of a voyage's own sound.
+fn heard_at(beat: Size, text: Str) -> List<Stereo> {
+  trip = voyage.parse("engine A1\n{text}")
+  block_at(beat, trip, river.sail(trip))
+}
+
+test "a leaver's last note rings out, and neither leaving nor boarding makes a sound" {
+  // They bump in beat 2, and not again for a while.
+  text = "deck C5~100 | F5~100 gong\n0:00 log >>\n"
+  changes = "0:00.375 leave 2\n{each("", "0:00.375 board 2 A5~100 marimba")}"
+  at: Size = each(3, 4, 12)
+  expect note_power(heard_at(at, text), 77) > 0.05
+  expect heard_at(at, text + changes) == heard_at(at, text)
+}
+
+test "a bump rings the note and voice of whoever hangs there now, from their place" {
+  changed = """
+    deck C5~100 | F5~100 gong | -
+    0:00 leave 2
+    0:00.25 board 2 A5~140 marimba
+    0:00.25 log >>
+    0:01 leave 2
+    0:01 board 2 B5~100
+    """
+
+  always_there = heard_at(4, "deck C5~100 | A5~140 marimba | -\n0:00.25 log >>")
+  expect note_power(always_there, 81) > 0.05
+  expect heard_at(4, changed) == always_there
 }
