@@ -36,8 +36,29 @@ const ribbon_colors = [
   (274, 42, 60),
 ]
 
-fn ribbon_color(place: Int, lighter: Int) -> Text {
-  (hue, saturation, lightness) = ribbon_colors[place % ribbon_colors.size]
+// Those who board in these beats, in order.
+fn newcomers(beats: [Beat]) -> List<Berth> {
+  beats.flat_map(beat => beat.moves.filter(move => move.outcome is :boards).map(move => move.berth))
+}
+
+fn ever_aboard(trip: Voyage, beats: [Beat]) -> List<Berth> {
+  trip.first_berths() + newcomers(beats)
+}
+
+// The color of each sleeper who is ever aboard. A place's colors go up by two, since the very next
+// one is its neighbor's.
+fn choose_colors(trip: Voyage, beats: [Beat]) -> Map<Size, Size> {
+  var next = List.filled_by(trip.place_count, place => Size(place)), colors = Map<Size, Size>()
+  for berth in ever_aboard(trip, beats) {
+    colors[berth.sleeper] = next[berth.place] % ribbon_colors.size
+    next[berth.place] += 2
+  }
+
+  colors
+}
+
+fn ribbon_color(color: Size, lighter: Int) -> Text {
+  (hue, saturation, lightness) = ribbon_colors[color]
   "hsl({hue},{saturation}%,{lightness + lighter}%)"
 }
 
@@ -60,7 +81,7 @@ fn room_for(words: Str, font_size: Int) -> Int {
 
 // What all panels have in common. `top` is the y of a panel's upper edge, as `ribbon_y` measures
 // it.
-data Frame { left: Int, top: Int, height: Int, mark_lines: Size }
+data Frame { left: Int, top: Int, height: Int, mark_lines: Size, colors: Map<Size, Size> }
 
 // Whether each ribbon is inside the panel, with water to spare. So are the gold tiles between them.
 spec fn Frame.holds(self, beat: Beat) -> Bool {
@@ -90,6 +111,11 @@ fn count_mark_lines(trip: Voyage) -> Size {
   lines
 }
 
+// The places' numbers stand between the names and their colors. A fixed deck has none.
+fn numbers_width(trip: Voyage) -> Int {
+  if trip.has_fixed_deck() { 0 } else { room_for(" {trip.place_count}", text_size) }
+}
+
 fn frame_for(trip: Voyage, beats: [Beat]) -> Frame {
   proved require every beat in beats { deck.is_honest(beat) }
 
@@ -106,10 +132,11 @@ fn frame_for(trip: Voyage, beats: [Beat]) -> Frame {
 
   widest_label = trip.sleepers.map(sleeper => room_for(sleeper.label, text_size)).max() else 0
   Frame {
-    left: left_margin + widest_label,
+    left: left_margin + widest_label + numbers_width(trip),
     top: highest - shore,
     height: lowest - highest + 2 * shore,
     mark_lines: count_mark_lines(trip),
+    colors: choose_colors(trip, beats),
   }
 }
 
@@ -141,7 +168,7 @@ fn text(class: Str, x: Int, y: Int, words: Str) -> Text {
 fn opening(trip: Voyage, beats: [Beat], frame: Frame) -> Text {
   width = frame.left + max(panel_width, room_for(trip.title, title_size)) + right_margin
   height = page_height(frame, beats.size)
-  sleepers = trip.sleepers.size.with_noun("sleeper", "sleepers")
+  sleepers = ever_aboard(trip, beats).size.with_noun("sleeper", "sleepers")
   bumps = beats.sum(beat => beat.bumps.size).with_noun("bump", "bumps")
   summary = "{sleepers} · {bumps} · {clock(beats.size)} · a gold tile at every touch"
   """
@@ -179,7 +206,7 @@ fn find_ribbon(beat: Beat, berth: Berth) -> Int? {
 }
 
 // A tile's upper and lower edges run from halfway to the beat before, to halfway to the beat after.
-fn ribbon(beats: [Beat], first: Size, end: Size, berth: Berth) -> Text {
+fn ribbon(beats: [Beat], first: Size, end: Size, berth: Berth, color: Size) -> Text {
   var rng = random.new(u64(first + berth.place)), svg = "<g class='ribbon'>"
   for at in first..end {
     now = find_ribbon(beats[at], berth) else continue
@@ -189,7 +216,7 @@ fn ribbon(beats: [Beat], first: Size, end: Size, berth: Berth) -> Text {
     rise = F64(after - before) / 2.0
     x = (at - first) * column_width
     outline = "M{x} {start}l{column_width} {rise}v{tile_height}l-{column_width} {-rise}z"
-    svg.add("<path fill='{ribbon_color(berth.place, rng.between(-6, 6))}' d='{outline}'/>")
+    svg.add("<path fill='{ribbon_color(color, rng.between(-6, 6))}' d='{outline}'/>")
   }
 
   svg + "</g>\n"
@@ -213,13 +240,25 @@ fn gold(trip: Voyage, beats: [Beat], first: Size, end: Size) -> Text {
   "{glows}\n{tiles}"
 }
 
-// The names to the left of a panel, the clock above it, and what the river does below it.
+// The names and places to the left of a panel, the clock above it, and what the river does below
+// it.
 fn captions(trip: Voyage, beats: [Beat], frame: Frame, first: Size, end: Size) -> Text {
+  names_end = -38 - numbers_width(trip)
   var svg = ""
   for berth in beats[first].berths.value {
     y = ribbon_y(berth.place, 0) - frame.top
-    svg.add(text("name", -38, y + 9, trip.sleepers[berth.sleeper].label))
-    svg.add("<path d='M-28 {y - 8}h16v16h-16z' fill='{ribbon_color(berth.place, 0)}'/>")
+    svg.add(text("name", names_end, y + 9, trip.sleepers[berth.sleeper].label))
+    svg.add(
+      "<path d='M-28 {y - 8}h16v16h-16z' fill='{ribbon_color(frame.colors[berth.sleeper], 0)}'/>"
+    )
+  }
+
+  if not trip.has_fixed_deck() {
+    for place in 0..trip.place_count {
+      number = "{place + 1}"
+      y = ribbon_y(place, 0) - frame.top
+      svg.add(text("place", -38 - room_for(number, text_size), y + 9, number))
+    }
   }
 
   for at in first..end by 5 * beats_per_second {
@@ -252,7 +291,10 @@ pub fn write_svg<E>(trip: Voyage, beats: [Beat], add: fn([u8]) fails E) {
     add(captions(trip, beats, frame, first, end))
     add("<svg width='{panel_width}' height='{frame.height}'><use href='#water'/></svg>\n")
     add("<g transform='translate(0 {-frame.top})'>\n")
-    for berth in beats[first].berths.value { add(ribbon(beats, first, end, berth)) }
+    for berth in beats[first].berths.value + newcomers(beats[first + 1..end]) {
+      add(ribbon(beats, first, end, berth, frame.colors[berth.sleeper]))
+    }
+
     add(gold(trip, beats, first, end))
     add("</g></g>\n")
   }

@@ -87,3 +87,10 @@ test "three things that rock the boat at once are written in three places" {
   marks = svg.split_text("<text class='river'")[1..].map(mark => attribute(mark, "y"))
   expect marks.size == 3 and Set.of(marks).size == 3
 }
+
+test "a ribbon runs only while its sleeper is aboard, and the heading counts those who ever are" {
+  svg = draw(voyage.parse("deck C4~100 | -\n0:01 leave 1\n0:29 board 2 D4~100\n0:31 leave 2"))
+  expect svg.count("<path fill='hsl(") == 8 + 16 and svg.contains(">2 sleepers ·")
+  missed = "deck C4~400 | -\n0:01 log >>>>>\n0:02 board 2 E4~100\n0:03 leave 2"
+  expect draw(voyage.parse(missed)).contains(">1 sleeper ·")
+}

@@ -37,6 +37,12 @@ pub fn Voyage.berth(self, sleeper: Size) -> Berth {
   Berth { sleeper, place: @sleepers[sleeper].place, rope: @sleepers[sleeper].rope }
 }
 
+// Whether every place has the same sleeper from start to end.
+pub fn Voyage.has_fixed_deck(self) -> Bool {
+  @sleepers.size == @place_count
+    and @sleepers.all(sleeper => sleeper.boards_at is none and sleeper.leaves_at is none)
+}
+
 // Those who hang in the deck line.
 pub fn Voyage.first_berths(self) -> List<Berth> {
   List.filled_by(@sleepers.count(sleeper => sleeper.boards_at is none), i => @berth(i))

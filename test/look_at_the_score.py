@@ -8,6 +8,7 @@ import re
 import subprocess
 
 import lettering
+import model
 from score import COLUMN, Score, outline, seconds
 
 TOP = pathlib.Path(__file__).resolve().parent.parent
@@ -127,6 +128,49 @@ def check_lettering(score):
         laid.append(text)
 
 
+def check_changing_deck(score, voyage):
+    """Checks a score with empty places, boardings or leavings against the plain model's beats."""
+    place_count, starters, beats = model.sail(voyage)
+    assert score.starts == [at / 8 for at in range(0, len(beats), 240)]
+    numbers, columns = score.all("place"), score.columns()
+    assert [int(number.words) for number in numbers] == list(range(1, place_count + 1)) * len(score.panels)
+    for index, number in enumerate(numbers):
+        assert score.panels[index // place_count].top < number.top < score.panels[index // place_count].bottom
+
+    def depth(at, sleeper, offset):
+        """Measured from the middle of the number of the sleeper's place."""
+        return numbers[at // 240 * place_count + sleeper.place].top - 9 + offset * 36 // model.GAP
+
+    # There's a tile for each sleeper aboard and no other, and a ribbon doesn't join the one before it.
+    hues = {}
+    assert len(score.all("ribbon")) == sum(len(beat.offsets) for beat in beats)
+    for at, beat in enumerate(beats):
+        for tile, (sleeper, offset) in zip(columns.get(at / 8, []), beat.offsets.items(), strict=True):
+            around = [beats[max(at - 1, 0)], beat, beats[min(at + 1, len(beats) - 1)]]
+            before, now, after = (depth(at, sleeper, near.offsets.get(sleeper, offset)) for near in around)
+            a, b, c, d = (y for _, y in tile.points)
+            assert (a + d, b + c) == (before + now, now + after), (at, sleeper)
+            assert hues.setdefault(sleeper, hue(tile.fill)) == hue(tile.fill)
+    for place in range(place_count):
+        in_turn = [color for sleeper, color in hues.items() if sleeper.place == place]
+        assert all(earlier != later for earlier, later in zip(in_turn, in_turn[1:]))
+
+    named = [(at, sleeper) for at in range(0, len(beats), 240) for sleeper in beats[at].offsets]
+    for name, swatch, (at, sleeper) in zip(score.all("name"), score.all("swatch"), named, strict=True):
+        assert (name.words, hue(swatch.fill)) == (sleeper.label, hues[sleeper])
+        assert swatch.middle == depth(at, sleeper, 0) == name.top - 9
+
+    bumps = [(at, *pair) for at, beat in enumerate(beats) for pair in beat.bumps]
+    for tile, (at, upper, lower) in zip(score.all("gold"), bumps, strict=True):
+        assert (score.moment(tile), tile.words) == (at / 8, f"{model.clock(at)}  {upper.label} | {lower.label}")
+        assert tile.top == depth(at, upper, beats[at].offsets[upper])
+        assert 0 <= depth(at, lower, beats[at].offsets[lower]) - tile.bottom <= (lower.place > upper.place + 1)
+
+    moves = [(at, *move) for at, beat in enumerate(beats) for move in beat.moves]
+    count = len(starters) + sum(words == "boards" for _, _, words in moves)
+    assert score.all("summary")[0].words.startswith(f"{count} sleeper")
+
+
 def draw(voyage):
     """Gives a voyage's score, and its list of bumps."""
     pathlib.Path("voyage.txt").write_text(voyage, "utf-8")
@@ -163,3 +207,20 @@ for count in range(1, 41):
     score, listed = draw(voyage)
     check_lettering(score)
     check_words(score, score.columns(), voyage, listed)
+
+CHANGING_DECKS = [
+    "deck - | C4~400 | - | D4~100 | -\n0:01 log >>>>>",
+    "deck C4~100\n0:00 leave 1\n0:40 log >",
+    f"deck - | C4~100\n0:29.875 board 1 {'W' * 200} C4~100\n0:30 leave 2",
+    "deck C4~100\n" + "".join(f"0:{time} leave 1\n0:{time} board 1 C4~100\n" for time in range(20, 40)),
+    # Six miss the boat between two who hang in one place, which is once around the seven colors.
+    "deck C4~1000 | D4~100\n0:01 leave 2\n0:01 log >>>>>\n0:40 board 2 F4~100\n"
+    + "".join(f"{model.clock(at)} board 2 E4~100\n{model.clock(at + 1)} leave 2\n" for at in range(16, 22)),
+]
+for voyage in CHANGING_DECKS + [model.random_voyage(dice) for _ in range(25)]:
+    print(voyage.splitlines()[0], flush=True)
+    score, _ = draw(voyage)
+    assert all(score.page.holds(shape) for shape in score.shapes)
+    check_changing_deck(score, voyage)
+    check_nothing_covers_gold(score)
+    check_lettering(score)
