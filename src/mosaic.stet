@@ -80,8 +80,16 @@ fn room_for(words: Str, font_size: Int) -> Int {
 }
 
 // What all panels have in common. `top` is the y of a panel's upper edge, as `ribbon_y` measures
-// it.
-data Frame { left: Int, top: Int, height: Int, mark_lines: Size, colors: Map<Size, Size> }
+// it. Below a panel come the river's lines of marks, and then those of the moves.
+data Frame {
+  left: Int,
+  top: Int,
+  height: Int,
+  river_lines: Size,
+  move_lines: Size,
+  moves_end: Int,
+  colors: Map<Size, Size>,
+}
 
 // Whether each ribbon is inside the panel, with water to spare. So are the gold tiles between them.
 spec fn Frame.holds(self, beat: Beat) -> Bool {
@@ -111,6 +119,43 @@ fn count_mark_lines(trip: Voyage) -> Size {
   lines
 }
 
+// A boarding, a leaving or a miss. Its tick is at `x` in its panel, and it needs room up to `end`.
+data MoveMark { x: Int, end: Int, line: Size, words: Text }
+
+// Gives each move in one panel's beats the first line that has room. The latest go first, so that
+// close marks make a staircase and a tick seldom has to cross an earlier mark's words.
+fn mark_moves(trip: Voyage, beats: [Beat]) -> List<MoveMark> {
+  // Two marks on one line never overlap.
+  claim every i in 0..result.size {
+    every j in 0..i {
+      result[i].line != result[j].line or result[i].end <= result[j].x
+    }
+  }
+
+  var marks = List<MoveMark>(), free_until = List<Int>()
+  for column, beat in reverse beats {
+    invariant every mark in marks {
+      mark.line < free_until.size and free_until[mark.line] <= mark.x
+    }
+
+    for move in beat.moves {
+      invariant every mark in marks {
+        mark.line < free_until.size and free_until[mark.line] <= mark.x
+      }
+
+      label = trip.sleepers[move.berth.sleeper].label
+      words = "{label} {move.outcome.words} · place {move.berth.place + 1}"
+      x = column * column_width
+      end = x + 20 + room_for(words, text_size)
+      line = free_until.find_where(limit => end <= limit) else free_until.size
+      if line == free_until.size { free_until.push(x) } else { free_until[line] = x }
+      marks.push(MoveMark { x, end, line, words })
+    }
+  }
+
+  marks
+}
+
 // The places' numbers stand between the names and their colors. A fixed deck has none.
 fn numbers_width(trip: Voyage) -> Int {
   if trip.has_fixed_deck() { 0 } else { room_for(" {trip.place_count}", text_size) }
@@ -131,11 +176,14 @@ fn frame_for(trip: Voyage, beats: [Beat]) -> Frame {
   }
 
   widest_label = trip.sleepers.map(sleeper => room_for(sleeper.label, text_size)).max() else 0
+  marks = beats.chunks(beats_per_panel).list().flat_map(panel => mark_moves(trip, panel))
   Frame {
     left: left_margin + widest_label + numbers_width(trip),
     top: highest - shore,
     height: lowest - highest + 2 * shore,
-    mark_lines: count_mark_lines(trip),
+    river_lines: count_mark_lines(trip),
+    move_lines: marks.map(mark => mark.line + 1).max() else 0,
+    moves_end: marks.map(mark => mark.end).max() else 0,
     colors: choose_colors(trip, beats),
   }
 }
@@ -144,7 +192,8 @@ fn panel_count(beat_count: Size) -> Size { beat_count.ceil_div(beats_per_panel) 
 
 // A panel's upper edge on the page.
 fn panel_y(frame: Frame, panel: Size) -> Int {
-  heading_height + panel * (frame.height + frame.mark_lines * mark_height + clock_height)
+  mark_lines = frame.river_lines + frame.move_lines
+  heading_height + panel * (frame.height + mark_lines * mark_height + clock_height)
 }
 
 fn page_height(frame: Frame, beat_count: Size) -> Int { panel_y(frame, panel_count(beat_count)) }
@@ -166,7 +215,8 @@ fn text(class: Str, x: Int, y: Int, words: Str) -> Text {
 }
 
 fn opening(trip: Voyage, beats: [Beat], frame: Frame) -> Text {
-  width = frame.left + max(panel_width, room_for(trip.title, title_size)) + right_margin
+  usual_width = max(panel_width, room_for(trip.title, title_size)) + right_margin
+  width = frame.left + max(usual_width, frame.moves_end)
   height = page_height(frame, beats.size)
   sleepers = ever_aboard(trip, beats).size.with_noun("sleeper", "sleepers")
   bumps = beats.sum(beat => beat.bumps.size).with_noun("bump", "bumps")
@@ -240,8 +290,13 @@ fn gold(trip: Voyage, beats: [Beat], first: Size, end: Size) -> Text {
   "{glows}\n{tiles}"
 }
 
-// The names and places to the left of a panel, the clock above it, and what the river does below
-// it.
+fn mark_below(frame: Frame, class: Str, x: Int, line: Int, words: Str) -> Text {
+  drop = 36 + mark_height * line
+  tick = "<path d='M{x} {frame.height + 4}v{drop}' stroke='#c4b393' stroke-width='2'/>"
+  tick + text(class, x + 10, frame.height + drop, words)
+}
+
+// The names and places to the left of a panel, the clock above it, and the marks below it.
 fn captions(trip: Voyage, beats: [Beat], frame: Frame, first: Size, end: Size) -> Text {
   names_end = -38 - numbers_width(trip)
   var svg = ""
@@ -270,10 +325,12 @@ fn captions(trip: Voyage, beats: [Beat], frame: Frame, first: Size, end: Size) -
   rockings = trip.rockings.filter(rocking => first <= rocking.beat < end)
   for i, rocking in rockings.sorted_by(rocking => rocking.beat) {
     x = (rocking.beat - first) * column_width
-    drop = 36 + mark_height * (i % frame.mark_lines)
     arrows = voyage.arrows_for(rocking.heading, rocking.strength)
-    svg.add("<path d='M{x} {frame.height + 4}v{drop}' stroke='#c4b393' stroke-width='2'/>")
-    svg.add(text("river", x + 10, frame.height + drop, "{rocking.cause.name} {arrows}"))
+    svg.add(mark_below(frame, "river", x, i % frame.river_lines, "{rocking.cause.name} {arrows}"))
+  }
+
+  for mark in mark_moves(trip, beats[first..end]).sorted_by(mark => mark.x) {
+    svg.add(mark_below(frame, "move", mark.x, frame.river_lines + mark.line, mark.words))
   }
 
   svg

@@ -94,3 +94,9 @@ test "a ribbon runs only while its sleeper is aboard, and the heading counts tho
   missed = "deck C4~400 | -\n0:01 log >>>>>\n0:02 board 2 E4~100\n0:03 leave 2"
   expect draw(voyage.parse(missed)).contains(">1 sleeper ·")
 }
+
+test "a move is marked at its moment, and the name in it can't become markup" {
+  svg = draw(voyage.parse("deck C4~100 | -\n0:01 board 2 <b> E4~100"))
+  mark = svg.split_text("<text class='move'")[1]
+  expect attribute(mark, "x") == 8 * 12 + 10 and mark.contains(">&lt;b&gt; E4 boards · place 2<")
+}

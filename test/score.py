@@ -108,7 +108,7 @@ class Score:
         """Yields the box that each piece of lettering fills."""
         usual_size = re.search(r"text \{ font: (\d+)px", self.style)[1]
         for text in self.shapes:
-            if text.kind in ("title", "summary", "name", "place", "clock", "river"):
+            if text.kind in ("title", "summary", "name", "place", "clock", "river", "move"):
                 rules = "".join(re.findall(rf"\.{text.kind} \{{(.*)\}}", self.style))
                 [size] = map(int, re.findall(r"font-size: (\d+)px", rules) or [usual_size])
                 width = lettering.width(text.words, size)
