@@ -122,13 +122,13 @@ fn count_mark_lines(trip: Voyage) -> Size {
 // A boarding, a leaving or a miss. Its tick is at `x` in its panel, and it needs room up to `end`.
 data MoveMark { x: Int, end: Int, line: Size, words: Text }
 
-// Gives each move in one panel's beats the first line that has room. The latest go first, so that
-// close marks make a staircase and a tick seldom has to cross an earlier mark's words.
+// Marks the moves in one panel's beats, the latest first. Each goes below all the later ones that
+// it reaches, so close marks make a staircase and none's tick crosses another's words.
 fn mark_moves(trip: Voyage, beats: [Beat]) -> List<MoveMark> {
-  // Two marks on one line never overlap.
+  // A mark ends before a later one starts, or else is written below it.
   claim every i in 0..result.size {
     every j in 0..i {
-      result[i].line != result[j].line or result[i].end <= result[j].x
+      result[i].end <= result[j].x or result[i].line > result[j].line
     }
   }
 
@@ -147,7 +147,7 @@ fn mark_moves(trip: Voyage, beats: [Beat]) -> List<MoveMark> {
       words = "{label} {move.outcome.words} · place {move.berth.place + 1}"
       x = column * column_width
       end = x + 20 + room_for(words, text_size)
-      line = free_until.find_where(limit => end <= limit) else free_until.size
+      line = free_until.find_last_where(limit => limit < end).map(taken => taken + 1) else 0
       if line == free_until.size { free_until.push(x) } else { free_until[line] = x }
       marks.push(MoveMark { x, end, line, words })
     }

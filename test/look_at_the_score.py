@@ -170,8 +170,9 @@ def check_changing_deck(score, voyage):
     count = len(starters) + sum(words == "boards" for _, _, words in moves)
     assert score.all("summary")[0].words.startswith(f"{count} sleeper")
 
-    marks = []
+    marks, boxes = [], [text for text in score.lettering() if text.kind == "move"]
     for tick, label in score.labeled_ticks("move"):
+        assert not any(tick.overlaps(text) for text in boxes), ("its tick crosses another's words", label)
         index = sum(panel.bottom <= tick.top for panel in score.panels) - 1
         marks.append((score.time_at(index, tick.left), label.words))
     assert marks == [(at / 8, f"{sleeper.label} {words} · place {sleeper.place + 1}") for at, sleeper, words in moves]
