@@ -8,8 +8,11 @@ collisions as a WAV file, and its score as an SVG mosaic with a gold tile at eve
     tmp/main voyages/night-boat.txt
 
 That plays the sample voyage, in which a dozen sleepers meet a barge. Give `--wav`, `--svg` or both.
-With neither, it lists each bump's time and sleepers. It exits with 1 for a mistake in the voyage, 2
-for a wrong command line or a voyage that it can't read, and 3 if it can't write.
+With neither, it lists each bump's time and sleepers, and who boards, leaves or misses the boat. It
+exits with 1 for a mistake in the voyage, 2 for a wrong command line or a voyage that it can't read,
+and 3 if it can't write.
+
+A second sample, `voyages/two-ports.txt`, calls at two ports and changes its harmony at each.
 
 ## The notation
 
@@ -21,31 +24,54 @@ for a wrong command line or a voyage that it can't read, and 3 if it can't write
     0:12.5  barge <<<<
 
 The one `deck` line hangs the hammocks from bow to stern, with `|` between them. Each has an
-optional name, then `PITCH~ROPE`, then an optional voice.
+optional name, then `PITCH~ROPE`, then an optional voice. A `-` is an empty place, but the line needs
+at least one sleeper.
 
 - A pitch is from `A0` to `C8`, with `#` or `b`. Middle C is `C4`.
 - A rope is from 10 to 1000 centimeters. 100 swings there and back in about four seconds, and 400 in
   eight. Neighbors whose ropes differ fall out of step, and bump more.
 - A voice is `bell`, which is the usual one, `gong` or `marimba`.
 
-`title` and `engine` are optional. The engine drones on the lowest sleeper's note unless you give it
-a pitch.
+`title` and `engine` are optional. The engine drones on the deck line's lowest note unless you give
+it a pitch.
 
-Each line below the deck has a time in minutes and seconds, under six hours, then a cause, and one
+Each of the river's lines has a time in minutes and seconds, under six hours, then a cause, and one
 to five arrows. More arrows push harder. `>` goes from the bow to the stern, and `<` the other way.
 
 | Cause | What it does |
 |-|-|
-| `log` | Knocks the hammock at one end. Its neighbors only get the shove from it. |
+| `log` | Knocks the hammock nearest one end. Its neighbors only get the shove from it. |
 | `roll` | Heaves the whole deck at once. |
 | `wake` | Sends one wave along the deck. |
 | `barge` | Sends 48 seconds of waves along the deck, the long ones first. |
+
+### Boarding and leaving
+
+    deck Ana C4~100 | - | Caio G4~140
+    0:40 board 2 Bia E4~120 gong
+    1:30 leave 3
+
+Places count from 1 at the bow. `board` takes a place and one sleeper, written as on the deck, and
+`leave` takes a place. They go among the river's lines, in any order. It's a mistake to board a taken
+place, leave an empty one or name one that the deck doesn't have. That goes by the written times, to
+the nearest eighth of a second, with leavings first, so one sleeper can replace another on the spot.
+
+- Neither makes a sound or pushes anybody. A leaver goes at once, and their last note rings out.
+- A newcomer starts at rest, but waits while another hammock is touching, over or past where they'd
+  hang. If their `leave` comes first, they miss the boat. The list and the score show when they
+  really boarded.
+- Two with only empty places between them are neighbors with farther to swing. A wave takes as long
+  to pass an empty place as a taken one, and a newcomer feels the rest of it.
 
 ## Reading the score
 
 Time runs to the right, thirty seconds to a panel, and a column of tiles is an eighth of a second.
 Each sleeper is a ribbon, with the bow at the top. A bump sounds at the left edge of its gold tile.
 In a browser, point at a tile to see its time and its two sleepers.
+
+If a voyage has an empty place, a boarding or a leaving, each panel numbers the places and names
+whoever hangs there as it starts. A ribbon runs only while its sleeper is aboard, in a different color
+from the one before it. Boardings, leavings and misses are marked below the panel, under the river.
 
 ## What's proved, and what's tested
 

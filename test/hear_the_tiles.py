@@ -1,5 +1,5 @@
 #!/usr/bin/env python3
-# Plays the sample voyage with the built program, and compares its two files, knowing nothing of the
+# Plays each sample voyage with the built program, and compares its two files, knowing nothing of the
 # code: a note must start in the WAV at each moment that has a gold tile in the SVG, and at no other.
 import array
 import os
@@ -10,20 +10,7 @@ from operator import mul, sub
 
 from score import Score, seconds
 
-voyage = pathlib.Path(__file__).resolve().parent.parent / "voyages" / "night-boat.txt"
-command = [os.environ["PROGRAM"], voyage]
-subprocess.run(command + ["--wav", "a.wav", "--svg", "a.svg"], check=True)
-
-score = Score("a.svg")
-tiles = [score.moment(tile) for tile in score.all("gold")]
-listed = [seconds(line.split()[0]) for line in subprocess.check_output(command, encoding="utf-8").splitlines()]
-assert tiles == listed and len(tiles) > 200, (len(tiles), len(listed))
-
-with wave.open("a.wav") as sound:
-    rate = sound.getframerate()
-    samples = array.array("h", sound.readframes(sound.getnframes()))
-assert len(samples) / 2 / rate == len(score.columns()) / 8, "the sound and the score differ in length"
-
+rate = 48_000
 window = rate // 1000
 
 
@@ -50,9 +37,28 @@ def starts_a_note(levels, ms):
     return max(map(abs, errors[-last:])) > 3 * max(map(abs, errors[:-last]))
 
 
-moments = {round(1000 * time) for time in tiles}
-columns = {round(1000 * time) for time in score.columns() if time > 0}
-for channel in (0, 1):
-    levels = list(samples[channel::2])
-    onsets = corners(levels) | {ms for ms in columns if starts_a_note(levels, ms)}
-    assert onsets == moments, ("unseen", onsets - moments, "unheard", moments - onsets)
+def check(voyage):
+    command = [os.environ["PROGRAM"], voyage]
+    subprocess.run(command + ["--wav", "a.wav", "--svg", "a.svg"], check=True)
+
+    score = Score("a.svg")
+    tiles = [score.moment(tile) for tile in score.all("gold")]
+    lines = subprocess.check_output(command, encoding="utf-8").splitlines()
+    listed = [seconds(line.split()[0]) for line in lines if "|" in line]
+    assert tiles == listed and len(tiles) > 200, (len(tiles), len(listed))
+
+    with wave.open("a.wav") as sound:
+        assert sound.getframerate() == rate
+        samples = array.array("h", sound.readframes(sound.getnframes()))
+    assert len(samples) / 2 / rate == len(score.columns()) / 8, "the sound and the score differ in length"
+
+    moments = {round(1000 * time) for time in tiles}
+    columns = {round(1000 * time) for time in score.columns() if time > 0}
+    for channel in (0, 1):
+        levels = list(samples[channel::2])
+        onsets = corners(levels) | {ms for ms in columns if starts_a_note(levels, ms)}
+        assert onsets == moments, ("unseen", onsets - moments, "unheard", moments - onsets)
+
+
+for name in ("night-boat.txt", "two-ports.txt"):
+    check(pathlib.Path(__file__).resolve().parent.parent / "voyages" / name)

@@ -216,6 +216,7 @@ for count in range(1, 41):
     check_words(score, score.columns(), voyage, listed)
 
 CHANGING_DECKS = [
+    (TOP / "voyages" / "two-ports.txt").read_text("utf-8"),
     "deck - | C4~400 | - | D4~100 | -\n0:01 log >>>>>",
     "deck C4~100\n0:00 leave 1\n0:40 log >",
     f"deck - | C4~100\n0:29.875 board 1 {'W' * 200} C4~100\n0:30 leave 2",
