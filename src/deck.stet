@@ -175,7 +175,7 @@ spec fn hangs_in_order(berths: [Berth], row: [Hammock]) -> Bool {
 // Stops each hammock where it meets a neighbor. It's always moved back toward its own place of
 // rest, so this can't add energy, as sharing the overlap between two different ropes could.
 fn stop_at_neighbors(berths: [Berth], edit row: [Hammock]) {
-  proved require berths.size == row.size
+  proved require runs_from_bow(berths) and berths.size == row.size
   claim hangs_in_order(berths, row)
   claim total_energy(row) <= total_energy(old row)
 

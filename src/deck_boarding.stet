@@ -37,11 +37,16 @@ fn is_in_the_way(berth: Berth, hammock: Hammock, place: Size) -> Bool {
   hammock.offset <= -room_between(place, berth.place)
 }
 
+spec fn Deck.is_still(self) -> Bool {
+  every hammock in @row { hammock.is_still() }
+}
+
 // Hangs a newcomer at rest. Returns false if there's no room yet.
 fn Deck.board(edit self, berth: Berth) -> Bool {
   proved require @is_shipshape()
   claim @is_shipshape()
   claim total_energy(@row) == total_energy(old @row)
+  claim if (old self).is_still() { result and @is_still() }
   claim result == every i in 0..(old @row).size {
     not is_in_the_way((old @berths).value[i], (old @row)[i], berth.place)
   }
@@ -76,11 +81,12 @@ fn Deck.admit_waiting(edit self) -> List<Move> {
   claim if @waiting.size == (old @waiting).size { @berths == old @berths and @row == old @row }
 
   // A deck that's still has room for everybody.
-  claim if (old @row).all(hammock => hammock.is_still()) { @waiting.is_empty() }
+  claim if (old self).is_still() { @waiting.is_empty() }
 
   var moves = List<Move>()
   for berth in replace(edit @waiting, []).sorted_by(berth => berth.place) {
     invariant @is_shipshape()
+    invariant if (old self).is_still() { @is_still() and @waiting.is_empty() }
 
     if @board(berth) { moves.push(Move { berth, outcome: :boards }) } else { @waiting.push(berth) }
   }

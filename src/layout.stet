@@ -54,6 +54,12 @@ pub fn gold_ys(beat: Beat) -> List<Int> {
     every j in 0..i { result[j] + ribbon_width <= result[i] }
   }
 
+  prove every lower in 0..beat.offsets.size {
+    every upper in 0..lower { y_in(beat, upper) + ribbon_width <= y_in(beat, lower) }
+  } by {
+    ribbons_keep_their_order(beat, upper, lower)
+  }
+
   beat.bumps.map(
     bump => ribbon_y(beat.berths.value[bump.left].place, beat.offsets[bump.left]) + ribbon_width / 2
   )

@@ -164,12 +164,17 @@ fn numbers_width(trip: Voyage) -> Int {
 fn frame_for(trip: Voyage, beats: [Beat]) -> Frame {
   proved require every beat in beats { deck.is_honest(beat) }
 
-  claim every beat in beats { result.holds(beat) } by { outer_ribbons_are_outermost(beat) }
+  claim every beat in beats { result.holds(beat) }
 
   // Every place keeps its row, even if nobody ever hangs there.
   var highest = ribbon_y(0, 0), lowest = ribbon_y(trip.place_count - 1, 0)
-  for beat in beats {
+  for at, beat in beats {
+    invariant every earlier in beats[..at] {
+      every i in 0..earlier.offsets.size { highest <= layout.y_in(earlier, i) <= lowest }
+    }
+
     if beat.offsets.is_empty() { continue }
+    proof outer_ribbons_are_outermost(beat)
     last = beat.offsets.size - 1
     highest = min(highest, ribbon_y(beat.berths.value[0].place, beat.offsets[0]))
     lowest = max(lowest, ribbon_y(beat.berths.value[last].place, beat.offsets[last]))
