@@ -76,19 +76,25 @@ from the one before it. Boardings, leavings and misses are marked below the pane
 ## What's proved, and what's tested
 
 **Proved,** for every deck and whatever the river does. Each line also says where its proof stops.
-- Only neighbors who touch bump. At the end of each eighth of a second, every two who touch have
-  exactly one bump, and nobody has passed through a neighbor. Nothing is looked at in between.
+- Only neighbors who are aboard and touch bump. At the end of each eighth of a second, every two who
+  touch have exactly one bump, and nobody has passed through a neighbor. Nothing is looked at in
+  between.
+- A newcomer who tries to board does so, at rest, exactly when no hammock is in the way. A leaver is
+  then neither aboard nor waiting. Neither changes anybody else's position or speed. That they happen
+  on the right beats, and are listed there, is only tested.
 - No collision goes without its bump. In one step of the deck, two whose swings meet are left
   touching, and whoever touches nobody swings as if alone. How fast that swing is, is only tested.
 - In one step of the deck, a bump loses none of its shove, and two who run into each other trade
   speeds if neither touches a third. A shove weakens between bumps, so on a long deck it may not
   reach the far end. That it crosses a short deck is only tested.
-- Left alone, the deck keeps losing energy until everyone hangs still, and it always gets there. The
-  piece has all of that settling, and then four seconds with everyone at rest. The sound, the score
-  and the list are each given the whole piece. How long settling takes is only tested.
+- Left alone, the deck keeps losing energy until everyone hangs still, and it always gets there,
+  with nobody left waiting. The piece has all of that settling, and then four seconds with everyone at
+  rest. The sound, the score and the list are each given the whole piece. How long settling takes, and
+  that everybody who waited has boarded or missed the boat, is only tested.
 - Each bump is given one gold tile in its column, between its two ribbons, and no two of a column's
   gold tiles overlap. Each ribbon stays inside its panel, no panel covers another, and the page is
-  tall enough for all of them. That's about the positions. Writing them as SVG is only tested.
+  tall enough for all of them. A panel's marks for boardings, leavings and misses each have their own
+  room. That's about the positions. Writing them as SVG, and how wide words are, is only tested.
 - The mix makes two strikes for each bump. Whose notes they are, and when, is only tested.
 - Only saving the sound and saving the score can change a file, and neither starts until the file
   system has said that its output isn't the voyage. That each then writes just that output is only
@@ -99,10 +105,15 @@ from the one before it. Boardings, leavings and misses are marked below the pane
   its bump's time by the clock above it, is between the ribbons that have its sleepers' names, and
   has no other shape painted over it. The lettering is on the page and doesn't overlap, going by the
   widths of DejaVu Serif. No test renders the picture.
+- Whole voyages with empty places, boardings and leavings. The lists of 300 random ones match a plain
+  model's. So do the ribbons, gold tiles, names, numbers, marks and heading of 31 scores, in which each
+  ribbon differs in color from the one before it.
+- That a voyage with none of those is unchanged. Two voyages' outputs are pinned by their checksums.
+- That a leaver's note rings out, and a bump rings whoever hangs there then, from their place.
 - How it sounds: that a bump rings both notes on its moment, even a faint one or one in a chord, and
   that the bow is on the left. On drawn decks of three, a bump makes the sound louder than it would
   have been, and each of its notes too, from C3 up. One test finds the strikes in both channels of
-  the sample's WAV, and compares them with the gold tiles in its SVG to the millisecond. These are
+  each sample's WAV, and compares them with the gold tiles in its SVG to the millisecond. These are
   measurements, and can't say whether an ear picks a faint bump out of a loud peal.
 - That a longer rope swings more slowly, for every length, and that settling takes under ten minutes.
 - The river's waves, that they reach the hammocks, and that a line changes no bump before its time.
