@@ -402,7 +402,7 @@ fn follow(edit deck: Deck, cue: Cue, edit quiet_beats: Size) -> Beat {
   Beat { ..step(deck.berths, edit deck.row, edit quiet_beats), moves }
 }
 
-spec fn Cue.moves_nobody(self) -> Bool { @leaving.size == 0 and @arriving.size == 0 }
+pub spec fn Cue.moves_nobody(self) -> Bool { @leaving.size == 0 and @arriving.size == 0 }
 
 // Starts with everyone asleep, follows a cue on each beat, and then leaves the hammocks alone until
 // they're all still again.

@@ -41,6 +41,10 @@ fn grow_to_hold(edit cues: List<Cue>, beat: Int, place_count: Size) {
 }
 
 fn add_pushes(edit cues: List<Cue>, rocking: Rocking, place_count: Size) {
+  claim if every cue in old cues { cue.moves_nobody() } {
+    every cue in cues { cue.moves_nobody() }
+  }
+
   beat_count = length(rocking.cause)
   delay = lag(rocking.cause)
   reach = if delay is none { 1 } else { place_count }
@@ -62,6 +66,10 @@ fn add_pushes(edit cues: List<Cue>, rocking: Rocking, place_count: Size) {
 
 // The cue for each beat, until the river is calm for good and the last `board` or `leave` has come.
 fn all_cues(trip: Voyage) -> List<Cue> {
+  claim if trip.has_fixed_deck() {
+    every cue in result { cue.moves_nobody() }
+  }
+
   var cues = List<Cue>()
   for rocking in trip.rockings { add_pushes(edit cues, rocking, trip.place_count) }
   for i, sleeper in trip.sleepers {
@@ -89,6 +97,9 @@ pub spec fn ends_asleep(beats: [Beat]) -> Bool {
 pub fn sail(trip: Voyage) -> List<Beat> {
   claim terminates
   claim every beat in result { deck.is_honest(beat) }
+  claim if trip.has_fixed_deck() {
+    every beat in result { beat.offsets.size == trip.sleepers.size }
+  }
 
   // The piece is all that the deck played, and then four seconds more.
   claim any deck.play(_, _) returned played {
