@@ -79,6 +79,8 @@ pub data Berth { sleeper: Size, place: Size, rope: Rope }
 
 // The room between the hammocks at two places when both hang still, with nobody between them.
 pub fn room_between(left_place: Size, right_place: Size) -> Int {
+  if right_place == left_place + 1 { return gap }  // This spares most pairs a division.
+
   // An empty place adds a gap and a hammock's width, which the score draws as 22 to a gap's 36.
   gap + (right_place - left_place - 1) * gap * (36 + 22) / 36
 }
