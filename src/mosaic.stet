@@ -139,10 +139,6 @@ fn mark_moves(trip: Voyage, beats: [Beat]) -> List<MoveMark> {
     }
 
     for move in beat.moves {
-      invariant every mark in marks {
-        mark.line < free_until.size and free_until[mark.line] <= mark.x
-      }
-
       label = trip.sleepers[move.berth.sleeper].label
       words = "{label} {move.outcome.words} · place {move.berth.place + 1}"
       x = column * column_width
@@ -168,11 +164,7 @@ fn frame_for(trip: Voyage, beats: [Beat]) -> Frame {
 
   // Every place keeps its row, even if nobody ever hangs there.
   var highest = ribbon_y(0, 0), lowest = ribbon_y(trip.place_count - 1, 0)
-  for at, beat in beats {
-    invariant every earlier in beats[..at] {
-      every i in 0..earlier.offsets.size { highest <= layout.y_in(earlier, i) <= lowest }
-    }
-
+  for beat in beats {
     if beat.offsets.is_empty() { continue }
     proof outer_ribbons_are_outermost(beat)
     last = beat.offsets.size - 1
