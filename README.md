@@ -79,9 +79,9 @@ from the one before it. Boardings, leavings and misses are marked below the pane
 - Only neighbors who are aboard and touch bump. At the end of each eighth of a second, every two who
   touch have exactly one bump, and nobody has passed through a neighbor. Nothing is looked at in
   between.
-- A newcomer who tries to board does so, at rest, exactly when no hammock is in the way. A leaver is
-  then neither aboard nor waiting. Neither changes anybody else's position or speed. That they happen
-  on the right beats, and are listed there, is only tested.
+- A newcomer boards at rest and never onto anybody, and a still deck always has room for them. A leaver
+  is then neither aboard nor waiting. Neither changes anybody else's position or speed. That they
+  happen on the right beats, and are listed there, is only tested.
 - No collision goes without its bump. In one step of the deck, two whose swings meet are left
   touching, and whoever touches nobody swings as if alone. How fast that swing is, is only tested.
 - In one step of the deck, a bump loses none of its shove, and two who run into each other trade
