@@ -1,8 +1,10 @@
 # Notes
 
 ## Open questions
-- **Is somebody who leaves and comes back one sleeper, or two?** Names are optional and needn't differ,
-  so each `board` line is a new sleeper, and the heading counts them again.
+- **What should an `end` do if it comes before the deck has settled?** The ticket has the piece last
+  until the `end`, but cutting it there would break rule 4, and could lose bumps against rules 1 and 2.
+  So the piece plays on to the first moment that keeps them, and no timed line is dropped, even one
+  after the `end`. The other ways are to refuse such a voyage, or to give up rule 4 and cut it.
 
 ## Rules that must always hold
 1. Every bump has one gold tile, every gold tile is one bump, and no gold tile hides another.
@@ -16,8 +18,11 @@
 7. Nobody is bumped, struck or drawn as a ribbon unless aboard. A bump rings the notes and voices of
    the two who hang there at that moment.
 8. No boarding or leaving changes a bump before its time.
-9. A voyage with no `-`, `board` or `leave` keeps the list, sound and score that it had before those
-   existed, byte for byte. So its places aren't numbered.
+9. A voyage with no `-`, `board`, `leave` or `end` keeps the list, sound and score that it had before
+   those existed, byte for byte. Only the first three get a voyage's places numbered.
+10. The sound and the score are the same length, and the list's `the end` gives that length.
+11. A voyage with no `end` keeps the list, sound and score that it had before `end` existed, byte for
+    byte.
 
 ## Other rules
 - The deck moves in beats of an eighth of a second, and every bump falls on that pulse.
@@ -26,6 +31,7 @@
 - Collisions are worked out from the bow, so a voyage and its mirror image needn't match.
 - A line that can't be read is reported before any mistake about a place. Of those, the first in time
   is reported, even if it's a number that the deck doesn't have.
+- Each `board` line is a new sleeper, so somebody who comes back counts again in the heading.
 - Whoever leaves at 0:00 counts in the heading, but has no ribbon. Whoever misses the boat has neither.
 - Bumps of different pairs in the same beat sound together, as a chord.
 - A bump adds to whatever is sounding, even where its notes meet another sleeper's, an overtone or
@@ -38,8 +44,15 @@
   for the whole piece by its loudest moment.
 - The longer nothing pushes and nobody bumps, the faster the deck settles. A wave counts as pushing
   while it passes an empty place too, so that a boarding or a leaving doesn't change that.
-- The piece ends four seconds after the river is calm, everyone is still, and the beat of the last
-  boarding or leaving is over. A voyage with no timed lines is four seconds of engine.
+- The deck has settled once the river is calm for good, everyone is still, and the beat of the last
+  boarding or leaving is over. With no `end`, the piece ends four seconds later, so a voyage with no
+  timed lines is four seconds of engine.
+- With an `end`, the piece ends at the latest of that time, the moment when the deck has settled, and
+  four seconds after the last bump's beat, so that the fade softens no bump. An `end` changes no bump,
+  boarding or leaving.
+- A piece of under four seconds starts partway through its fade. One that ends at 0:00 has no samples
+  and no panels.
+- The heading gives the length in whole seconds, rounded down, with or without an `end`.
 - The bow is on the listener's left. Each place, empty or not, has its own position in the stereo.
 - The same voyage always makes the same files. An output that exists is replaced, all or nothing.
 - The sound is saved before the score. If it's too long for a WAV file, neither is saved. If the score
