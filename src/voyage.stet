@@ -31,6 +31,7 @@ pub data Voyage {
   place_count: Size,
   sleepers: List<Sleeper>,
   rockings: List<Rocking>,
+  end: Size? = none,  // The beat of the `end` line, as it's written.
 }
 
 pub fn Voyage.berth(self, sleeper: Size) -> Berth {
@@ -66,6 +67,7 @@ data Booking { line_number: Int, beat: Size, place_number: Int, newcomer: Sleepe
 type Draft {
   title: Text? = none,
   engine: Key? = none,
+  end: Size? = none,
   place_count: Size? = none,
   sleepers: List<Sleeper> = [],
   rockings: List<Rocking> = [],
@@ -85,7 +87,7 @@ pub fn parse(text: Str) -> Voyage {
   engine = draft.engine else usual_engine(draft.sleepers)
   title = draft.title else "Hammock Music"
   sleepers = passenger_list(draft.sleepers, draft.bookings, place_count)
-  Voyage { title, engine, place_count, sleepers, rockings: draft.rockings }
+  Voyage { title, engine, place_count, sleepers, rockings: draft.rockings, end: draft.end }
 }
 
 // Adds the newcomers to the deck line's sleepers, and finds whom each `leave` is for.
@@ -156,6 +158,10 @@ fn Draft.read(edit self, whole_line: Str, line_number: Int) {
       if @engine is not none { fail mistake("there's already an engine") }
       @engine = parse_key(rest)
     }
+    "end" => {
+      if @end is not none { fail mistake("there's already an end") }
+      @end = parse_beat(rest)
+    }
     "deck" => {
       if @place_count is not none {
         fail mistake("there's already a deck, and it takes one line")
@@ -171,7 +177,7 @@ fn Draft.read(edit self, whole_line: Str, line_number: Int) {
     }
     else => {
       if not word.bytes[0].is_digit() {
-        fail mistake("expected title, engine, deck or a time such as 0:30, but found '{word}'")
+        fail mistake("expected title, engine, end, deck or a time such as 0:30, but found '{word}'")
       }
 
       if @place_count is none { fail mistake("hang the deck before the river rocks it") }

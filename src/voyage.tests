@@ -6,6 +6,7 @@ const example = """
   deck Dona Iara D3~180 gong | F#4~90|-|Zé Bb4~10  marimba  // from the bow
   1:05.5 barge >>>
   1:30   leave 3
+  end\t3:00.07  // The length of the film.
   0:02   log   <
   0:40   board  3  Seu Chico C2~120 gong
   """
@@ -33,6 +34,7 @@ test "every part of the notation is read" {
       Rocking { beat: 524, cause: :barge, heading: :to_stern, strength: 3 },
       Rocking { beat: 16, cause: :log, heading: :to_bow, strength: 1 },
     ],
+    end: 1441,
   }
 }
 
@@ -44,6 +46,14 @@ test "the engine takes the lowest sleeper's note unless it's given one" {
   expect parse("deck A4~100 | D3~100").engine == 38
   expect parse("deck A0~100").engine == 33
   expect parse("deck D3~100 | -\n0:00 board 2 C2~100\n0:00 leave 1").engine == 38
+}
+
+test "the end may go on any line, or be left out" {
+  var lines: List<Text> = ["title Trio", "deck C4~100", "0:01 log >", "0:02 leave 1"]
+  without = parse(lines.join("\n"))
+  lines.insert(each(0..=lines.size), "end 3:00")
+  expect without.end is none
+  expect parse(lines.join("\n")) == Voyage { ..without, end: 1440 }
 }
 
 fn complaint(text: Str) -> Text {
@@ -71,6 +81,15 @@ test "a mistake is reported with its line" {
     ("title a\u{ffff}", "line 1: there's a character"),
     ("engine D2\nengine D2", "line 2: there's already an engine"),
     ("engine loud", "line 1: 'loud' isn't a pitch"),
+    ("deck Ana C4~100\nend 1:00\nend 1:00", "line 3: there's already an end"),
+    ("end 0:00\nend 1:00", "line 2: there's already an end"),
+    ("deck Ana C4~100\nend 360:00", "line 2: '360:00' isn't a time"),
+    ("deck Ana C4~100\n0:01 roll >\nend", "line 3: '' isn't a time"),
+    ("end // 3:00", "line 1: '' isn't a time"),
+    ("end 180", "line 1: '180' isn't a time"),
+    ("end 3:00 sharp\ndeck Ana C4~100", "line 1: '3:00 sharp' isn't a time"),
+    ("end 3:00.5 1", "line 1: '3:00.5 1' isn't a time"),
+    ("end 3:00", "there's no deck line"),
     ("hammock D3~100", "line 1: expected title"),
     ("0:01 roll >\ndeck D3~100", "line 1: hang the deck"),
     ("deck D3~100\n0:01 roll", "line 2: expected a time, a cause"),
@@ -119,7 +138,7 @@ test "blank lines and comments count toward a mistake's line, and the first mist
   lines.insert(index, "storm")
   text = (lines + ["squall"]).join(each("\n", "\r\n"))
   expect complaint(text)
-    == "line {index + 1}: expected title, engine, deck or a time such as 0:30, but found 'storm'"
+    == "line {index + 1}: expected title, engine, end, deck or a time such as 0:30, but found 'storm'"
 }
 
 test "a time goes to the nearest beat" {
