@@ -27,6 +27,8 @@ fn print_bumps(trip: Voyage, beats: [Beat]) {
 
       for bump in beat.bumps { add("{river.describe(trip, at, beat, bump)}\n") }
     }
+
+    if trip.end is not none { add("{voyage.format_time(beats.size)}  the end\n") }
   })
 }
 

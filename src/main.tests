@@ -224,3 +224,39 @@ test "a newcomer feels the rest of a wave that has passed empty places" with sce
     """
   expect_list(text, list)
 }
+
+const pair = "deck Ana C4~100 | Bia E4~140\n0:01 log >>\n"
+
+const pair_bumps = """
+  0:01.250  Ana C4 | Bia E4
+  0:04.125  Ana C4 | Bia E4
+  0:07.125  Ana C4 | Bia E4
+  0:10.125  Ana C4 | Bia E4
+  0:13.250  Ana C4 | Bia E4
+  0:16.500  Ana C4 | Bia E4
+  """
+
+test "the list's last line is the end" with scenarios {
+  (text, list) = each(
+    ("{pair}end 3:00\n", "{pair_bumps}\n3:00.000  the end"),
+    (
+      "end 0:45.07 // The length of the film.\ntitle Only the Engine\ndeck Ana C4~100\n",
+      "0:45.125  the end",
+    ),
+    (
+      "deck Ana C4~100 | -\n0:01 log >>>\nend\t2:00.06\n0:02 board 2 Bia E4~100\n0:06 leave 1\n",
+      """
+        0:02.875  Bia E4 boards
+        0:05.125  Ana C4 | Bia E4
+        0:06.000  Ana C4 leaves
+        2:00.000  the end
+        """,
+    ),
+    (
+      "deck Ana C4~100 | Bia E4~140\n0:10 leave 1\n0:10 leave 2\nend 359:59\n",
+      "0:10.000  Ana C4 leaves\n0:10.000  Bia E4 leaves\n359:59.000  the end",
+    ),
+  )
+
+  expect_list(text, list)
+}

@@ -183,3 +183,47 @@ test "the closing four seconds come after the last boarding or leaving" {
   expect beats.size == 81 + 32 and beats[80].moves.size == 1
   expect beats[81..].all(beat => beat.moves.is_empty() and beat.berths == beats[80].berths)
 }
+
+test "an end changes nothing but how long the deck rests" (
+  ropes: [Rope; 2],
+  line: Line,
+  leaves_at: EarlyBeat,
+  end: u8,
+) {
+  arrows = voyage.arrows_for(line.heading, line.strength)
+  text = """
+    deck C4~{ropes[0]} | D4~{ropes[1]}
+    {voyage.format_time(line.beat)} {line.cause.name} {arrows}
+    {voyage.format_time(leaves_at)} leave 2
+    """
+  without = sail(voyage.parse(text))
+  with_it = sail(voyage.parse("{text}\nend {voyage.format_time(5 * Int(end))}"))
+  settled = without.size - 32
+  expect with_it[..settled] == without[..settled]
+  expect with_it[settled..].all(beat => beat == without[settled])
+}
+
+fn beats_until(end: Size, text: Str) -> Size {
+  sail(voyage.parse("{text}\nend {voyage.format_time(end)}")).size
+}
+
+test "an end is kept to the beat once the deck has settled, and waits for that until then" {
+  text = each(
+    "deck C4~100",
+    "deck C4~100 | E4~140\n0:01 log >>",
+    "deck C4~100 | E4~140\n0:01 log >>\n2:00 wake <",
+    "deck C4~100 | -\n0:10 board 2 E4~140",
+  )
+  settled = sail(voyage.parse(text)).size - 32
+  for later in [0, 1, 31, 32, 33, 999] {
+    expect beats_until(settled + later, text) == settled + later
+  }
+
+  for end in [0, settled / 2, max(settled - 1, 0)] { expect beats_until(end, text) == settled }
+}
+
+test "an end doesn't bring the fade over a bump, even if the deck is empty just after it" {
+  // They bump in beat 2.
+  text = "deck C4~100 | E4~100\n0:00 log >>\n0:00.375 leave 1\n0:00.375 leave 2"
+  expect [0, 4, 34, 35, 36].map(end => beats_until(end, text)) == [35, 35, 35, 35, 36]
+}

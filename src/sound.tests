@@ -312,3 +312,23 @@ test "a bump rings the note and voice of whoever hangs there now, from their pla
   expect note_power(always_there, 81) > 0.05
   expect heard_at(4, changed) == always_there
 }
+
+test "before a later end, the notes ring on and the engine drones until the last four seconds" {
+  // Without an end, this fades from beat 4, and is over at beat 36.
+  text = "deck C5~100 | F5~100 gong\n0:00 log >>\n0:00.375 leave 1\n0:00.375 leave 2\n"
+  trip = voyage.parse("engine A1\n{text}end 0:10")
+  samples = mono(trip, river.sail(trip))
+  expect samples.size == 10 * sample_rate and samples.last() == 0.0
+  expect note_level(samples, 40, 77) > 0.1
+
+  // Until its fade, it sounds just like a piece that goes on, and then it falls evenly.
+  longer_trip = Voyage { ..trip, end: 14 * deck.beats_per_second }
+  longer = mono(longer_trip, river.sail(longer_trip))
+  expect samples[..6 * sample_rate] == longer[..6 * sample_rate]
+  for second in 6..10 {
+    span = second * sample_rate
+    hum = level_at(samples[span..span + sample_rate], 55.0)
+    full_hum = level_at(longer[span..span + sample_rate], 55.0)
+    expect full_hum > engine_level and (hum / full_hum - (9.5 - F64(second)) / 4.0).abs() < 0.01
+  }
+}
