@@ -49,7 +49,7 @@
   timed lines is four seconds of engine.
 - With an `end`, the piece ends at the latest of that time, the moment when the deck has settled, and
   four seconds after the last bump's beat, so that the fade softens no bump. An `end` changes no bump,
-  boarding or leaving.
+  boarding or leaving. If the piece runs past it, the command says so on standard error, and exits with 0.
 - A piece of under four seconds starts partway through its fade. One that ends at 0:00 has no samples
   and no panels.
 - The heading gives the length in whole seconds, rounded down, with or without an `end`.

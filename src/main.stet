@@ -96,6 +96,10 @@ fn write_outputs(options: Options, trip: Voyage) {
   }
 
   if options.wav is none and options.svg is none { print_bumps(trip, beats) }
+  if trip.end is some(end) and beats.size > end {
+    time = voyage.format_time(beats.size)
+    io.print_error("hammock: the deck needs longer to settle, so the piece ends at {time}")
+  }
 }
 
 fn report(exit_code: u8, message: Str) -> u8 {

@@ -260,3 +260,14 @@ test "the list's last line is the end" with scenarios {
 
   expect_list(text, list)
 }
+
+test "an end that comes too soon loses nothing, and the command says when the piece does end"
+    with scenarios {
+  with_tool(() => {
+    write_file("voyage", "{pair}0:40 leave 1\nend {each("0:00", "0:05", "0:39", "0:40")}")
+    stderr = "hammock: the deck needs longer to settle, so the piece ends at 0:40.125\n"
+    stdout = "{pair_bumps}\n0:40.000  Ana C4 leaves\n0:40.125  the end\n"
+    expect run_command("voyage") == CommandResult { stdout, stderr }
+    expect run_command("voyage --svg a.svg") == CommandResult { stderr }
+  })
+}
