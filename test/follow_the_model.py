@@ -8,13 +8,13 @@ import subprocess
 import model
 
 dice, misses = random.Random(1), 0
-for _ in range(300):
-    voyage = model.random_voyage(dice)
+voyages = [model.random_voyage(dice) for _ in range(300)]
+for voyage in voyages + [model.with_random_end(voyage, dice) for voyage in voyages[:100]]:
     pathlib.Path("voyage.txt").write_text(voyage, "utf-8")
     listed = subprocess.check_output([os.environ["PROGRAM"], "voyage.txt"], encoding="utf-8")
-    assert listed.splitlines() == model.listing(model.sail(voyage)[2]), voyage
+    assert listed.splitlines() == model.listing(voyage), voyage
 
     # Nobody is left waiting.
     assert listed.count(" boards") + listed.count(" misses") == voyage.count(" board "), voyage
     misses += listed.count(" misses")
-assert misses > 50, "the voyages are too calm to make anybody wait"
+assert misses > 70, "the voyages are too calm to make anybody wait"

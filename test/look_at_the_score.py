@@ -225,7 +225,8 @@ CHANGING_DECKS = [
     "deck C4~1000 | D4~100\n0:01 leave 2\n0:01 log >>>>>\n0:40 board 2 F4~100\n"
     + "".join(f"{model.clock(at)} board 2 E4~100\n{model.clock(at + 1)} leave 2\n" for at in range(16, 22)),
 ]
-for voyage in CHANGING_DECKS + [model.random_voyage(dice) for _ in range(25)]:
+voyages = CHANGING_DECKS + [model.random_voyage(dice) for _ in range(25)]
+for voyage in voyages + [model.with_random_end(voyage, dice) for voyage in voyages[1:11]]:
     print(voyage.splitlines()[0], flush=True)
     score, _ = draw(voyage)
     assert all(score.page.holds(shape) for shape in score.shapes)

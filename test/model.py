@@ -92,6 +92,22 @@ def swing(aboard, drowsiness):
     return bumps
 
 
+def written_end(voyage):
+    """Gives the beat of the end line, or None."""
+    times = [line.split()[1] for line in voyage.splitlines() if line.startswith("end ")]
+    return round(8 * seconds(times[0])) if times else None
+
+
+def close(beats, aboard, end):
+    """Lets a settled deck rest until the end, and until the fade has no bump in it."""
+    rest = Beat([], dict.fromkeys(aboard, 0), [])
+    if end is None:
+        return beats + [rest] * 32
+    while len(beats) < end or any(beat.bumps for beat in beats[-32:]):
+        beats.append(rest)
+    return beats
+
+
 def sail(voyage):
     """Gives the number of places, the deck line's sleepers and every beat."""
     [deck] = [line[5:].split("|") for line in voyage.splitlines() if line.startswith("deck ")]
@@ -117,7 +133,7 @@ def sail(voyage):
         is_still = not any(one.offset or one.speed for one in aboard)
         if is_calm and is_still and not moves and all(beat < at for beat, _, _ in lines):
             assert not waiting
-            return len(slots), starters, beats + [Beat([], dict.fromkeys(aboard, 0), [])] * 32
+            return len(slots), starters, close(beats, aboard, written_end(voyage))
         if any(amounts):
             quiet = 0
         for one in aboard:
@@ -127,12 +143,12 @@ def sail(voyage):
         beats.append(Beat(moves, {one: one.offset for one in aboard}, bumps))
 
 
-def listing(beats):
-    lines = []
+def listing(voyage):
+    lines, beats = [], sail(voyage)[2]
     for at, beat in enumerate(beats):
         lines += [f"{clock(at)}  {sleeper.label} {words}" for sleeper, words in beat.moves]
         lines += [f"{clock(at)}  {left.label} | {right.label}" for left, right in beat.bumps]
-    return lines
+    return lines if written_end(voyage) is None else lines + [f"{clock(len(beats))}  the end"]
 
 
 def random_voyage(dice):
@@ -158,3 +174,12 @@ def random_voyage(dice):
         lines.append(f"{clock(max(start + dice.randrange(-20, 30), 0))} {cause} {arrows}")
     dice.shuffle(lines)
     return "\n".join([f"deck {' | '.join(deck)}", *lines])
+
+
+def with_random_end(voyage, dice):
+    """Adds an end on any line. It's early, late, or close to when the deck has settled."""
+    settled = len(sail(voyage)[2]) - 32
+    end = dice.choice([dice.randrange(settled), max(settled + dice.randint(-2, 33), 0), settled + dice.randrange(500)])
+    lines = voyage.splitlines()
+    lines.insert(dice.randint(0, len(lines)), f"end {clock(end)}")
+    return "\n".join(lines)

@@ -39,6 +39,8 @@ END
 # The last time that a voyage can name.
 printf 'deck C4~100 | E4~100\n359:59 log >>\n' > late.txt
 "$PROGRAM" late.txt | grep -q '^359:59.250  C4 | E4$'
+printf 'deck C4~100 | E4~100\nend 359:59.999\n' > latest.txt
+test "$("$PROGRAM" latest.txt)" = '360:00.000  the end'
 
 exits_with() {
   expected=$1
