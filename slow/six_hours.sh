@@ -19,3 +19,10 @@ done >> "$folder/long.txt"
 "$PROGRAM" "$folder/long.txt" --wav "$folder/long.wav" --svg "$folder/long.svg"
 test "$(wc -c < "$folder/long.wav")" -gt $((6 * 3600 * 48000 * 4))
 test "$(grep -c "class='gold'" "$folder/long.svg")" -eq "$("$PROGRAM" "$folder/long.txt" | grep -c ' | ')"
+
+# The latest end makes just six hours of sound.
+{ cat "$(dirname "$0")/../voyages/night-boat.txt"; echo 'end 359:59.999'; } > "$folder/long.txt"
+rm "$folder/long.wav"
+"$PROGRAM" "$folder/long.txt" --wav "$folder/long.wav" --svg "$folder/long.svg"
+test "$(wc -c < "$folder/long.wav")" -eq $((44 + 6 * 3600 * 48000 * 4))
+test "$(grep -c "class='panel'" "$folder/long.svg")" -eq 720
