@@ -45,6 +45,19 @@ to five arrows. More arrows push harder. `>` goes from the bow to the stern, and
 | `wake` | Sends one wave along the deck. |
 | `barge` | Sends 48 seconds of waves along the deck, the long ones first. |
 
+### Saying when it ends
+
+    end 3:00
+
+A piece ends four seconds after the deck has settled, unless it has an `end` line. Like `title` and
+`engine`, that may go anywhere, once. Its time is written like the river's, and goes to the nearest
+eighth of a second. The sound and the score then last until that moment: the engine drones on, notes
+ring on, and the closing fade takes the last four seconds. The list closes with `3:00.000  the end`.
+
+An `end` never cuts the music short. If it comes before the deck has settled from every timed line, or
+would bring the fade over a bump, the piece ends as soon after it as it can. The command then says so
+on standard error, and `the end` gives the real length. The night boat can end at 2:23.5 or later.
+
 ### Boarding and leaving
 
     deck Ana C4~100 | - | Caio G4~140
@@ -88,9 +101,12 @@ from the one before it. Boardings, leavings and misses are marked below the pane
   speeds if neither touches a third. A shove weakens between bumps, so on a long deck it may not
   reach the far end. That it crosses a short deck is only tested.
 - Left alone, the deck keeps losing energy until everyone hangs still, and it always gets there,
-  with nobody left waiting. The piece has all of that settling, and then four seconds with everyone at
-  rest. The sound, the score and the list are each given the whole piece. How long settling takes, and
-  that everybody who waited has boarded or missed the boat, is only tested.
+  with nobody left waiting. The piece has all of that settling, and then only rest, which lasts four
+  seconds if there's no `end`. The sound, the score and the list are each given the whole piece. How
+  long settling takes, and that everybody who waited has boarded or missed the boat, is only tested.
+- A piece never stops before its `end`, and has no bump in its last four seconds. It runs past its
+  `end` only as far as that, or the settling, needs. That the sound, the score and `the end` then show
+  the piece's length is only tested.
 - Each bump is given one gold tile in its column, between its two ribbons, and no two of a column's
   gold tiles overlap. Each ribbon stays inside its panel, no panel covers another, and the page is
   tall enough for all of them. A panel's marks for boardings, leavings and misses each have their own
@@ -105,10 +121,13 @@ from the one before it. Boardings, leavings and misses are marked below the pane
   its bump's time by the clock above it, is between the ribbons that have its sleepers' names, and
   has no other shape painted over it. The lettering is on the page and doesn't overlap, going by the
   widths of DejaVu Serif. No test renders the picture.
-- Whole voyages with empty places, boardings and leavings. The lists of 300 random ones match a plain
-  model's. So do the ribbons, gold tiles, names, numbers, marks and heading of 31 scores, in which each
-  ribbon differs in color from the one before it.
-- That a voyage with none of those is unchanged. Two voyages' outputs are pinned by their checksums.
+- Whole voyages with empty places, boardings and leavings. The lists of 400 random ones, 100 with an
+  `end`, match a plain model's. So do the ribbons, gold tiles, names, numbers, marks and heading of 41
+  scores, in which each ribbon differs in color from the one before it.
+- That a voyage with none of those is unchanged, and so is one with no `end`. The outputs of two
+  voyages and of both samples are pinned by their checksums.
+- That the WAV, the SVG and `the end` have one length, for eight voyages with an `end`, and that the
+  engine and the notes go on until the closing fade.
 - That a leaver's note rings out, and a bump rings whoever hangs there then, from their place.
 - How it sounds: that a bump rings both notes on its moment, even a faint one or one in a chord, and
   that the bow is on the left. On drawn decks of three, a bump makes the sound louder than it would
