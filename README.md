@@ -88,39 +88,42 @@ from the one before it. Boardings, leavings and misses are marked below the pane
 
 ## What's proved, and what's tested
 
-**Proved,** for every deck and whatever the river does. Each line also says where its proof stops.
-- Only neighbors who are aboard and touch bump. At the end of each eighth of a second, every two who
-  touch have exactly one bump, and nobody has passed through a neighbor. Nothing is looked at in
-  between.
-- A newcomer boards at rest and never onto anybody, and a still deck always has room for them. A leaver
-  is then neither aboard nor waiting. Neither changes anybody else's position or speed. That they
-  happen on the right beats, and are listed there, is only tested.
-- No collision goes without its bump. In one step of the deck, two whose swings meet are left
-  touching, and whoever touches nobody swings as if alone. How fast that swing is, is only tested.
-- In one step of the deck, a bump loses none of its shove, and two who run into each other trade
-  speeds if neither touches a third. A shove weakens between bumps, so on a long deck it may not
-  reach the far end. That it crosses a short deck is only tested.
-- Left alone, the deck keeps losing energy until everyone hangs still, and it always gets there,
-  with nobody left waiting. The piece has all of that settling, and then only rest, which lasts four
-  seconds if there's no `end`. The sound, the score and the list are each given the whole piece. How
-  long settling takes, and that everybody who waited has boarded or missed the boat, is only tested.
-- A piece never stops before its `end`, and has no bump in its last four seconds. It runs past its
-  `end` only as far as that, or the settling, needs. That the sound, the score and `the end` then show
-  the piece's length is only tested.
-- Each bump is given one gold tile in its column, between its two ribbons, and no two of a column's
-  gold tiles overlap. Each ribbon stays inside its panel, no panel covers another, and the page is
-  tall enough for all of them. A panel's marks for boardings, leavings and misses each have their own
-  room. That's about the positions. Writing them as SVG, and how wide words are, is only tested.
-- The mix makes two strikes for each bump. Whose notes they are, and when, is only tested.
+**Proved,** for every deck and whatever the river does. The deck moves in beats of an eighth of a
+second, and a graze between two beats isn't seen.
+- Only neighbors who are aboard and touch bump. At the end of each beat, every two who touch have
+  exactly one bump, and nobody has passed through a neighbor.
+- Left alone, the deck keeps losing energy until everyone hangs still, and it always gets there, with
+  nobody left waiting. The piece has all of that settling, and then only rest. The sound, the score
+  and the list are each given the whole piece.
+- A piece never stops before its `end`, and has no bump in its last four seconds. With no `end`,
+  everyone is still for those four seconds. That a piece is no longer than it needs to be is only
+  tested, and so is that the sound, the score and `the end` show its length.
+- Each bump is given one gold tile, where its two hammocks meet, and no two tiles of one beat overlap.
+  Ribbons are drawn smoothed, which the proof leaves out, so in a hard swing a tile can lie between the
+  wrong two ribbons. REVIEWS.md has an example.
+- Each ribbon stays inside its panel, no panel covers another, and the page is tall enough for all of
+  them. A panel's marks for boardings, leavings and misses each have their own room.
+- The sound has two strikes for each bump. Whose notes they are, when and how loud is only tested.
 - Only saving the sound and saving the score can change a file, and neither starts until the file
   system has said that its output isn't the voyage. That each then writes just that output is only
   tested. Another program could still swap the files between the check and the save.
 
+The score's proofs are about the positions that are worked out. Drawing them as SVG, and how wide words
+are, is only tested.
+
+**Proved for one boarding, leaving or swing by itself.** That a voyage takes these steps on the right
+beats, lists them there and does nothing else to the hammocks is only tested.
+- A newcomer boards at rest and never onto anybody, and a still deck always has room for them. A leaver
+  is then neither aboard nor waiting. Neither changes anybody else's position or speed.
+- Two whose swings have met by the end of a beat bump, and whoever touches nobody swings as if alone.
+- A bump loses none of its shove, and two who run into each other trade speeds if neither touches a
+  third. A shove weakens between bumps, so on a long deck it may not reach the far end.
+
 **Only tested:**
-- What the SVG shows. Six scores are read back by where things lie on the page. Each gold tile is at
-  its bump's time by the clock above it, is between the ribbons that have its sleepers' names, and
-  has no other shape painted over it. The lettering is on the page and doesn't overlap, going by the
-  widths of DejaVu Serif. No test renders the picture.
+- What the SVG shows. Six scores are read back by where things lie on the page. In those, each gold
+  tile is at its bump's time by the clock above it, is between the ribbons that have its sleepers'
+  names, and has no other shape painted over it. The lettering is on the page and doesn't overlap,
+  going by the widths of DejaVu Serif. No test renders the picture.
 - Whole voyages with empty places, boardings and leavings. The lists of 400 random ones, 100 with an
   `end`, match a plain model's. So do the ribbons, gold tiles, names, numbers, marks and heading of 41
   scores, in which each ribbon differs in color from the one before it.
@@ -130,11 +133,13 @@ from the one before it. Boardings, leavings and misses are marked below the pane
   engine and the notes go on until the closing fade.
 - That a leaver's note rings out, and a bump rings whoever hangs there then, from their place.
 - How it sounds: that a bump rings both notes on its moment, even a faint one or one in a chord, and
-  that the bow is on the left. On drawn decks of three, a bump makes the sound louder than it would
-  have been, and each of its notes too, from C3 up. One test finds the strikes in both channels of
-  each sample's WAV, and compares them with the gold tiles in its SVG to the millisecond. These are
-  measurements, and can't say whether an ear picks a faint bump out of a loud peal.
-- That a longer rope swings more slowly, for every length, and that settling takes under ten minutes.
+  that the bow is on the left. On random decks of three, a bump makes the sound louder than it would
+  have been, and each of its notes too, from C3 up, taking both ears together. One test finds the
+  strikes in both channels of each sample's WAV, and compares them with the gold tiles in its SVG to
+  the millisecond. These are measurements, and can't say whether an ear picks a faint bump out of a
+  loud peal.
+- That a longer rope swings more slowly, for every length, and that a shove crosses a short deck.
+- That settling takes under ten minutes, and that everybody who waited has boarded or missed the boat.
 - The river's waves, that they reach the hammocks, and that a line changes no bump before its time.
 - Reading the notation, the line that a mistake is reported with, and that a save is all or nothing.
 
