@@ -1,10 +1,7 @@
 # Notes
 
 ## Open questions
-- **What should an `end` do if it comes before the deck has settled?** The ticket has the piece last
-  until the `end`, but cutting it there would break rule 4, and could lose bumps against rules 1 and 2.
-  So the piece plays on to the first moment that keeps them, and no timed line is dropped, even one
-  after the `end`. The other ways are to refuse such a voyage, or to give up rule 4 and cut it.
+None.
 
 ## Rules that must always hold
 1. Every bump has one gold tile, every gold tile is one bump, and no gold tile hides another.
@@ -49,7 +46,8 @@
   timed lines is four seconds of engine.
 - With an `end`, the piece ends at the latest of that time, the moment when the deck has settled, and
   four seconds after the last bump's beat, so that the fade softens no bump. An `end` changes no bump,
-  boarding or leaving. If the piece runs past it, the command says so on standard error, and exits with 0.
+  boarding or leaving, and drops no timed line, even one after it. If the piece runs past it, the command
+  says so on standard error, and exits with 0.
 - A piece of under four seconds starts partway through its fade. One that ends at 0:00 has no samples
   and no panels.
 - The heading gives the length in whole seconds, rounded down, with or without an `end`.
