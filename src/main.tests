@@ -90,6 +90,17 @@ test "a mistake in the voyage, or an output that is the voyage, saves nothing" w
   })
 }
 
+test "a slip on the command line doesn't write over another voyage, even an unfinished one"
+    with scenarios {
+  with_tool(() => {
+    first = each(trio, "// Not finished yet.\ndeck Rosa F4~\n")
+    write_file("first.txt", first)
+    result = run_command("{each("--svg", "--wav")} first.txt calm")
+    expect read_file("first.txt") == first
+    expect result.exit_code == 2 and result.stdout == "" and result.stderr.contains("first.txt")
+  })
+}
+
 test "a score that exists is replaced, all or nothing" with scenarios {
   with_tool(() => {
     write_file("a.svg", "old")

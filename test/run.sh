@@ -61,6 +61,13 @@ for option in --wav --svg; do
 done
 cmp voyage.txt original.txt
 
+# Nor is it written over when a pipe hides where it came from.
+for option in --wav --svg; do
+  cat voyage.txt | exits_with 2 /dev/stdin "$option" voyage.txt
+  grep -q voyage.txt complaint
+done
+cmp voyage.txt original.txt
+
 # The score isn't written over the sound through a link that only leads somewhere once it's saved.
 ln -s new.wav ahead
 exits_with 2 voyage.txt --wav new.wav --svg ahead
