@@ -101,6 +101,40 @@ test "a slip on the command line doesn't write over another voyage, even an unfi
   })
 }
 
+table Opening | words: Str {
+  nothing     | ""
+  sound       | "RIFF"
+  score       | "<svg"
+  deck_line   | "deck C4~100\n"
+  comment     | "// RIFF <svg "
+  short_sound | "RIF"
+  short_score | "<sv"
+  lower_case  | "riff"
+  blank_line  | "\n<svg"
+}
+
+test "a file is only replaced if it's empty or of the output's kind, and else nothing is saved" (
+  opening: Opening,
+  rest: List<u8>,
+  is_sound: Bool,
+) with scenarios {
+  with_tool(() => {
+    held = concat([opening.words, rest])
+    write_file("there", held)
+    write_file("voyage", "{calm}end 0:00.125")
+    outputs = if is_sound { "--wav there --svg new" } else { "--wav new --svg there" }
+    signature = if is_sound { "RIFF" } else { "<svg" }
+    result = run_command("voyage {outputs}")
+    if held.is_empty() or held.starts_with(signature) {
+      expect result == CommandResult {} and read_file_bytes("new") is not none
+      expect read_file_bytes("there") is some(now) and now != held and now.starts_with(signature)
+    } else {
+      expect result.exit_code == 2 and result.stderr.contains("there")
+      expect read_file_bytes("there") == held and read_file_bytes("new") is none
+    }
+  })
+}
+
 test "a score that exists is replaced, all or nothing" with scenarios {
   with_tool(() => {
     write_file("a.svg", "old")

@@ -158,6 +158,10 @@ test "a damaged voyage is read or refused, and never panics" (position: u16, new
   _ = complaint(bytes.utf8_lossy())
 }
 
+test "no voyage begins like a sound or a score" (rest: Text) {
+  expect complaint("{each("RIFF", "<svg")}{rest}\n{example}").starts_with("line 1: ")
+}
+
 test "a comment doesn't swallow the lines after a carriage return" {
   expect complaint("deck C4~100 | E4~100  // Two.\r0:01 log >>\r").starts_with("line 1: ")
 }
