@@ -11,7 +11,8 @@ None.
 4. Left alone, the deck always settles back to sleep with nobody left waiting, and the piece doesn't
    end before it has.
 5. A longer rope swings more slowly, and a bump passes its shove on down the row.
-6. A mistake in my voyage is reported with its line, and my voyage is never written over.
+6. A mistake in my voyage is reported with its line. No voyage is ever written over, whether or not
+   it's the one being played.
 7. Nobody is bumped, struck or drawn as a ribbon unless aboard. A bump rings the notes and voices of
    the two who hang there at that moment.
 8. No boarding or leaving changes a bump before its time.
@@ -52,7 +53,9 @@ None.
   and no panels.
 - The heading gives the length in whole seconds, rounded down, with or without an `end`.
 - The bow is on the listener's left. Each place, empty or not, has its own position in the stereo.
-- The same voyage always makes the same files. An output that exists is replaced, all or nothing.
+- The same voyage always makes the same files. An output that's replaced is replaced all or nothing.
+- A file that isn't empty and can't be read is refused as an output, since it may be a voyage. So is a
+  file behind `/dev/stdout` that holds something else, as after `>> log.txt`.
 - The sound is saved before the score. If it's too long for a WAV file, neither is saved. If the score
   can't be saved, the new sound stays.
 - One file for both outputs is refused before either is saved. The exception is a link to a file

@@ -12,6 +12,10 @@ With neither, it lists each bump's time and sleepers, and who boards, leaves or 
 exits with 1 for a mistake in the voyage, 2 for a wrong command line or a voyage that it can't read,
 and 3 if it can't write.
 
+An output only replaces a file that's empty, or that begins with `RIFF` for the sound or `<svg` for the
+score. The command refuses any other, even through a link: it names the file, saves neither output and
+exits with 2.
+
 A second sample, `voyages/two-ports.txt`, calls at two ports and changes its harmony at each.
 
 ## The notation
@@ -105,8 +109,9 @@ second, and a graze between two beats isn't seen.
   them. A panel's marks for boardings, leavings and misses each have their own room.
 - The sound has two strikes for each bump. Whose notes they are, when and how loud is only tested.
 - Only saving the sound and saving the score can change a file, and neither starts until the file
-  system has said that its output isn't the voyage. That each then writes just that output is only
-  tested. Another program could still swap the files between the check and the save.
+  system has said that its output isn't the voyage being played, and what the file holds has been
+  checked. That this check refuses every other voyage, and that each save then writes just its output, is
+  only tested. Another program could still change the files between the check and the save.
 
 The score's proofs are about the positions that are worked out. Drawing them as SVG, and how wide words
 are, is only tested.

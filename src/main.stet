@@ -32,14 +32,48 @@ fn print_bumps(trip: Voyage, beats: [Beat]) {
   })
 }
 
-type Clash = over_voyage | one_file_for_both
+table Output | noun: Str | signature: Str {
+  sound      | "a sound" | "RIFF"
+  score      | "a score" | "<svg"
+}
+
+// Each case but the last has the name of the file that it protects.
+type Clash =
+  | over_voyage(Text)
+  | over_other_file(Text, Output)
+  | over_unreadable_file(io.Error)
+  | one_file_for_both
 
 Clash is Shown {
-  fn text(self) -> LogLine {
+  fn text(self) -> Text {
     match self {
-      :over_voyage => "that would write over the voyage"
+      :over_voyage(name) => "\"{name}\": that would write over the voyage"
+      :over_other_file(name, output) => "\"{name}\": it isn't {output.noun}, so it's not replaced"
+      :over_unreadable_file(error) => "{error}, so it's not replaced"
       :one_file_for_both => "the sound and the score need a file each"
     }
+  }
+}
+
+// Fails unless saving here would lose nothing but an older output of the same kind. No voyage
+// begins with either signature.
+fn check_output(file: cli.File, output: Output, voyage_file: cli.File) {
+  claim if succeeds {
+    io.is_same_file(file.path(), voyage_file.path()) returned false
+  }
+
+  if is_same(file, voyage_file) { fail Clash.over_voyage(file.text()) }
+
+  // Reading a pipe or a device could wait forever, or take what's meant for another program.
+  stat = io.stat(file.path()) else return
+  if stat.kind is not :file or stat.size == 0 { return }
+
+  start = io.open(file.path()).read_exact(0, output.signature.size) catch e {
+    fail Clash.over_unreadable_file(e)
+  }
+
+  if not (start else []).starts_with(output.signature) {
+    fail Clash.over_other_file(file.text(), output)
   }
 }
 
@@ -73,15 +107,17 @@ fn write_outputs(options: Options, trip: Voyage) {
     io.is_same_file(out.path(), options.voyage.path()) returned false
   }
 
+  // Nor is it saved until what it holds has passed the check for its own kind of output.
+  claim before save_sound(out, _, _) { check_output(out, :sound, _) returned _ }
+  claim before save_score(out, _, _) { check_output(out, :score, _) returned _ }
+
   // The sound, the score and the list are each made from the whole piece.
   claim before sound.write_wav(_, beats, _) { river.sail(trip) returned beats }
   claim before mosaic.write_svg(_, beats, _) { river.sail(trip) returned beats }
   claim before print_bumps(_, beats) { river.sail(trip) returned beats }
 
-  if is_same(options.wav, options.voyage) or is_same(options.svg, options.voyage) {
-    fail Clash.over_voyage
-  }
-
+  if options.wav is some(file) { check_output(file, :sound, options.voyage) }
+  if options.svg is some(file) { check_output(file, :score, options.voyage) }
   if options.wav is some(wav) and options.svg is some(svg) and is_one_output(wav, svg) {
     fail Clash.one_file_for_both
   }

@@ -47,8 +47,11 @@ test "it saves the sound, but never over the voyage" with scenarios {
   with_tool(() => {
     expect run_command("calm --wav a.wav") == CommandResult {}
     expect read_file_bytes("a.wav") is some(bytes) and bytes.size == 44 + 4 * 48_000 * 4
-    expect run_command("calm --wav ./calm")
-      == CommandResult { exit_code: 2, stderr: "hammock: that would write over the voyage\n" }
+    expect run_command("calm --wav ./calm") == CommandResult {
+      exit_code: 2,
+      stderr: "hammock: \"./calm\": that would write over the voyage\n",
+    }
+
     expect read_file("calm") == calm
     expect run_command("calm --wav nowhere/a.wav").exit_code == 3
   })
@@ -62,7 +65,7 @@ test "it saves the score, but never over the voyage or the sound" with scenarios
     expect read_file("calm") == calm
     expect run_command("calm --wav a.wav --svg ./a.wav") == CommandResult {
       exit_code: 2,
-      stderr: "hammock: the sound and the score need a file each\n",
+      stderr: "hammock: \"./a.wav\": it isn't a score, so it's not replaced\n",
     }
 
     expect read_file_bytes("a.wav") is some(bytes) and bytes.starts_with("RIFF")
@@ -83,10 +86,10 @@ test "one new file for both the sound and the score is refused before either is 
 
 test "a mistake in the voyage, or an output that is the voyage, saves nothing" with scenarios {
   with_tool(() => {
-    write_file("a.wav", "old")
+    write_file("a.wav", "RIFF old")
     expect run_command("bad --wav a.wav --svg a.svg").exit_code == 1
     expect run_command("calm --wav a.wav --svg calm").exit_code == 2
-    expect read_file("a.wav") == "old" and read_file("a.svg") is none
+    expect read_file("a.wav") == "RIFF old" and read_file("a.svg") is none
   })
 }
 
@@ -135,19 +138,47 @@ test "a file is only replaced if it's empty or of the output's kind, and else no
   })
 }
 
+test "an empty file and an old score are replaced, but one file can't take both outputs"
+    with scenarios {
+  with_tool(() => {
+    write_file("empty", "")
+    write_file("old", "<svg xmlns='http://www.w3.org/2000/svg'></svg>\n")
+    expect run_command("calm --wav empty --svg ./empty") == CommandResult {
+      exit_code: 2,
+      stderr: "hammock: the sound and the score need a file each\n",
+    }
+
+    expect run_command("calm --wav empty --svg old") == CommandResult {}
+    expect read_file_bytes("empty") is some(bytes) and bytes.starts_with("RIFF")
+    expect read_file("old") is some(svg) and svg.contains("1 sleeper")
+  })
+}
+
+test "a file that can't be read may be a voyage, so it isn't replaced" with scenarios {
+  with_tool(() => {
+    // The first run saves a score that its owner can write, but not read.
+    scenarios.main_host().edit_disk(disk => { disk.default_umask = 0x100 })
+    expect run_command("calm --svg a.svg") == CommandResult {}
+    expect run_command("calm --svg a.svg") == CommandResult {
+      exit_code: 2,
+      stderr: "hammock: \"a.svg\": access is denied, so it's not replaced\n",
+    }
+  })
+}
+
 test "a score that exists is replaced, all or nothing" with scenarios {
   with_tool(() => {
-    write_file("a.svg", "old")
+    write_file("a.svg", "<svg old")
     scenarios.check_all_or_nothing("calm --svg a.svg")
   })
 }
 
 test "a full disk leaves the old sound, and no score is saved after it" with scenarios {
   with_tool(() => {
-    write_file("a.wav", "old")
+    write_file("a.wav", "RIFF old")
     scenarios.main_host().edit_disk(disk => { disk.free_bytes = 500_000 })
     expect run_command("calm --wav a.wav --svg a.svg").exit_code == 3
-    expect read_file("a.wav") == "old" and read_file("a.svg") is none
+    expect read_file("a.wav") == "RIFF old" and read_file("a.svg") is none
     expect run_command("calm --svg a.svg") == CommandResult {}
   })
 }

@@ -61,12 +61,32 @@ for option in --wav --svg; do
 done
 cmp voyage.txt original.txt
 
-# Nor is it written over when a pipe hides where it came from.
+# Nor is it written over when a pipe hides where it came from, or when another one is played.
 for option in --wav --svg; do
-  cat voyage.txt | exits_with 2 /dev/stdin "$option" voyage.txt
-  grep -q voyage.txt complaint
+  for name in voyage.txt soft hard; do
+    cat voyage.txt | exits_with 2 /dev/stdin "$option" "$name"
+    grep -q "$name" complaint
+    exits_with 2 original.txt "$option" "$name"
+    grep -q "$name" complaint
+  done
 done
 cmp voyage.txt original.txt
+
+# A device and a named pipe are written without being read, and a folder can't be written.
+"$PROGRAM" voyage.txt --wav /dev/null
+"$PROGRAM" voyage.txt --svg /dev/stdout > printed.svg
+cmp a.svg printed.svg
+mkfifo pipe
+timeout 60 cmp a.svg pipe &
+timeout 60 "$PROGRAM" voyage.txt --svg pipe
+wait $!
+exits_with 3 voyage.txt --svg .
+
+# Only the start of an old sound is read. This one is 100 GB of nothing, and takes no room on the disk.
+printf RIFF > huge.wav
+truncate -s 100G huge.wav
+timeout 60 "$PROGRAM" voyage.txt --wav huge.wav
+cmp a.wav huge.wav
 
 # The score isn't written over the sound through a link that only leads somewhere once it's saved.
 ln -s new.wav ahead
