@@ -104,15 +104,26 @@ class Score:
     def all(self, kind):
         return [shape for shape in self.shapes if shape.kind == kind]
 
+    def rules(self, kind):
+        return "".join(re.findall(rf"\.{kind} \{{(.*)\}}", self.style))
+
+    def font_size(self, kind):
+        usual_size = re.search(r"text \{ font: (\d+)px", self.style)[1]
+        [size] = map(int, re.findall(r"font-size: (\d+)px", self.rules(kind)) or [usual_size])
+        return size
+
+    def scale_in(self, window_width, window_height):
+        """How many of a browser's pixels there are to one of the page's. With no size, it fits the window."""
+        width, height = float(self.root.get("width", window_width)), float(self.root.get("height", window_height))
+        return min(width / self.page.right, height / self.page.bottom)
+
     def lettering(self):
         """Yields the box that each piece of lettering fills."""
-        usual_size = re.search(r"text \{ font: (\d+)px", self.style)[1]
         for text in self.shapes:
             if text.kind in ("title", "summary", "name", "place", "clock", "river", "move"):
-                rules = "".join(re.findall(rf"\.{text.kind} \{{(.*)\}}", self.style))
-                [size] = map(int, re.findall(r"font-size: (\d+)px", rules) or [usual_size])
+                size = self.font_size(text.kind)
                 width = lettering.width(text.words, size)
-                left = text.left - width if "text-anchor: end" in rules else text.left
+                left = text.left - width if "text-anchor: end" in self.rules(text.kind) else text.left
                 yield Shape(text.kind, box(left, text.top - 0.8 * size, width, size), text.words, None)
 
     def labeled_ticks(self, kind):
