@@ -234,8 +234,7 @@ for voyage in voyages + [model.with_random_end(voyage, dice) for voyage in voyag
     check_nothing_covers_gold(score)
     check_lettering(score)
 
-# Both samples can be read in a window of 1920 by 1080, and fit beside its scroll bar however long they are.
+# Both samples fit beside the scroll bar of a window that's 1920 pixels wide, however long they are.
 for voyage in [VOYAGES["sample"], VOYAGES["sample"] + "end 20:00", CHANGING_DECKS[0]]:
     score, _ = draw(voyage)
-    scale = score.scale_in(1920, 1080)
-    assert scale * score.font_size("name") >= 12 and scale * score.page.right <= 1900, scale
+    assert score.width_on_screen <= 1900, score.width_on_screen

@@ -1,6 +1,7 @@
 # Reads a score as someone who looks at it would: by where things lie on the page, and by what the
 # clock and the names beside them say. It refuses any SVG whose effect it doesn't know.
 import dataclasses
+import math
 import re
 import xml.etree.ElementTree as xml
 
@@ -8,6 +9,7 @@ import lettering
 
 PIXELS_PER_SECOND = 96
 COLUMN = PIXELS_PER_SECOND / 8
+LETTERING = ("title", "summary", "name", "place", "clock", "river", "move")
 KNOWN_ATTRIBUTES = set("class transform x y width height d cx cy r fill stroke stroke-width".split())
 KNOWN_STYLES = set("font font-size font-style text-anchor fill stroke stroke-width stroke-linejoin".split())
 
@@ -93,6 +95,13 @@ class Score:
         self.shapes = list(painted(self.root, 0, 0))
         self.panels = self.all("water")
 
+        # A browser only scrolls and zooms a score that has a size in pixels, and shrinks any other to fit.
+        assert {"width", "height"} <= set(self.root.attrib), "it has no size of its own"
+        self.width_on_screen = float(self.root.get("width"))
+        scale = self.width_on_screen / self.page.right
+        assert math.isclose(float(self.root.get("height")), scale * self.page.bottom)
+        assert all(scale * self.font_size(kind) >= 12 for kind in LETTERING), "its lettering is too small"
+
         # When each panel starts, by the clock above it, whose labels must all agree.
         starts = [set() for _ in self.panels]
         for tick, label in self.labeled_ticks("clock"):
@@ -112,15 +121,10 @@ class Score:
         [size] = map(int, re.findall(r"font-size: (\d+)px", self.rules(kind)) or [usual_size])
         return size
 
-    def scale_in(self, window_width, window_height):
-        """How many of a browser's pixels there are to one of the page's. With no size, it fits the window."""
-        width, height = float(self.root.get("width", window_width)), float(self.root.get("height", window_height))
-        return min(width / self.page.right, height / self.page.bottom)
-
     def lettering(self):
         """Yields the box that each piece of lettering fills."""
         for text in self.shapes:
-            if text.kind in ("title", "summary", "name", "place", "clock", "river", "move"):
+            if text.kind in LETTERING:
                 size = self.font_size(text.kind)
                 width = lettering.width(text.words, size)
                 left = text.left - width if "text-anchor: end" in self.rules(text.kind) else text.left
