@@ -16,11 +16,9 @@ None.
 7. Nobody is bumped, struck or drawn as a ribbon unless aboard. A bump rings the notes and voices of
    the two who hang there at that moment.
 8. No boarding or leaving changes a bump before its time.
-9. A voyage with no `-`, `board`, `leave` or `end` keeps the list, sound and score that it had before
-   those existed, byte for byte. Only the first three get a voyage's places numbered.
+9. A voyage that's still legal keeps the list and the length that it has always had. Its sound and score
+   only change as far as a ticket needs.
 10. The sound and the score are the same length, and the list's `the end` gives that length.
-11. A voyage with no `end` keeps the list, sound and score that it had before `end` existed, byte for
-    byte.
 
 ## Other rules
 - The deck moves in beats of an eighth of a second, and every bump falls on that pulse.

@@ -84,7 +84,8 @@ the nearest eighth of a second, with leavings first, so one sleeper can replace 
 
 Time runs to the right, thirty seconds to a panel, and a column of tiles is an eighth of a second.
 Each sleeper is a ribbon, with the bow at the top. A bump sounds at the left edge of its gold tile.
-In a browser, point at a tile to see its time and its two sleepers.
+In a browser, a score of any length opens with 14-pixel lettering, and you can scroll and zoom it. Both
+samples fit a window that's 1920 pixels wide. Point at a tile to see its time and its two sleepers.
 
 If a voyage has an empty place, a boarding or a leaving, each panel numbers the places and names
 whoever hangs there as it starts. A ribbon runs only while its sleeper is aboard, in a different color
@@ -128,12 +129,13 @@ beats, lists them there and does nothing else to the hammocks is only tested.
 - What the SVG shows. Six scores are read back by where things lie on the page. In those, each gold
   tile is at its bump's time by the clock above it, is between the ribbons that have its sleepers'
   names, and has no other shape painted over it. The lettering is on the page and doesn't overlap,
-  going by the widths of DejaVu Serif. No test renders the picture.
+  going by the widths of DejaVu Serif. Each has a size in pixels at which its lettering is at least 12
+  high. No test renders the picture.
 - Whole voyages with empty places, boardings and leavings. The lists of 400 random ones, 100 with an
   `end`, match a plain model's. So do the ribbons, gold tiles, names, numbers, marks and heading of 41
   scores, in which each ribbon differs in color from the one before it.
-- That a voyage with none of those is unchanged, and so is one with no `end`. The outputs of two
-  voyages and of both samples are pinned by their checksums.
+- That a voyage keeps its list and its length. The outputs of two voyages and of both samples are
+  pinned by their checksums.
 - That the WAV, the SVG and `the end` have one length, for eight voyages with an `end`, and that the
   engine and the notes go on until the closing fade.
 - That a leaver's note rings out, and a bump rings whoever hangs there then, from their place.

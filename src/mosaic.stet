@@ -65,6 +65,10 @@ fn ribbon_color(color: Size, lighter: Int) -> Text {
 const text_size = 28
 const title_size = 76
 
+// A browser shrinks a score with no size of its own into its window. At this scale, the lettering
+// is 14 pixels, and a panel with its names fits a window of 1920.
+const screen_scale = 0.5
+
 // The most that a character takes in the score's fonts, in hundredths of their size.
 fn widest(char: Char) -> Int {
   match char {
@@ -215,11 +219,13 @@ fn opening(trip: Voyage, beats: [Beat], frame: Frame) -> Text {
   usual_width = max(panel_width, room_for(trip.title, title_size)) + right_margin
   width = frame.left + max(usual_width, frame.moves_end)
   height = page_height(frame, beats.size)
+  size = "width='{screen_scale * F64(width)}' height='{screen_scale * F64(height)}'"
+  surround = "style='background: #0b0b0d; margin: 0 auto'"
   sleepers = ever_aboard(trip, beats).size.with_noun("sleeper", "sleepers")
   bumps = beats.sum(beat => beat.bumps.size).with_noun("bump", "bumps")
   summary = "{sleepers} · {bumps} · {clock(beats.size)} · a gold tile at every touch"
   """
-    <svg xmlns='http://www.w3.org/2000/svg' viewBox='0 0 {width} {height}'>
+    <svg xmlns='http://www.w3.org/2000/svg' viewBox='0 0 {width} {height}' {size} {surround}>
     <style>
     text \{ font: {text_size}px Georgia, 'DejaVu Serif', serif; fill: #c4b393 }
     .title \{ font-size: {title_size}px; fill: #eadfc6 }

@@ -1,5 +1,6 @@
 #!/bin/sh
-# Neither sample has an end line, so each makes what it did before that existed.
+# The samples keep their lists and their lengths for good. Their sounds and scores only change when a
+# ticket says that they may.
 set -eu
 
 for name in night-boat two-ports; do
@@ -12,8 +13,8 @@ done
 diff - sums << END
 2079819752 7994 night-boat.list
 3705637562 28320044 night-boat.wav
-684276806 1042450 night-boat.svg
+1542242928 1042523 night-boat.svg
 3172056505 13623 two-ports.list
 1729871441 42192044 two-ports.wav
-2420469284 1162734 two-ports.svg
+3538731108 1162805 two-ports.svg
 END

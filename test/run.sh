@@ -24,16 +24,17 @@ printf '\n0:00 barge >>>>>\n0:10 roll <<<<<\n' >> crowd.txt
 "$PROGRAM" crowd.txt --wav crowd.wav --svg crowd.svg
 test "$(grep -c "class='gold'" crowd.svg)" -eq "$("$PROGRAM" crowd.txt | wc -l)"
 
-# With no empty place, boarding or leaving, a voyage makes what it did before those existed.
+# These keep their lists and their lengths for good. Their sounds and scores only change when a ticket
+# says that they may.
 "$PROGRAM" crowd.txt > crowd.list
 cksum bumps a.wav a.svg crowd.list crowd.wav crowd.svg > sums
 diff - sums << END
 3173109074 108 bumps
 4276402315 7440044 a.wav
-2670052936 142156 a.svg
+2980168719 142226 a.svg
 1091757820 52038 crowd.list
 2825877672 29424044 crowd.wav
-4060686321 8334395 crowd.svg
+3502533373 8334467 crowd.svg
 END
 
 # The last time that a voyage can name.
