@@ -178,6 +178,46 @@ test "whatever is sounding, the faintest bump makes it louder, and each of its n
   }
 }
 
+// The two seconds from the start of a beat, through a Hann window. That tells even the lowest note
+// from the next.
+fn tapered_from(beat: Size, trip: Voyage, beats: [Beat]) -> List<Stereo> {
+  var heard = List<Stereo>()
+  mix(trip, beats, block => {
+    heard.extend(block)
+    if heard.size == (beat + 16) * samples_per_beat { fail Heard { block: [] } }
+  }) catch Heard(_) {}
+
+  List.filled_by(2 * sample_rate, i => {
+    sample = heard[beat * samples_per_beat + i]
+    weight = 1.0 - (pi * F64(i) / F64(sample_rate)).cos()
+    Stereo { left: weight * sample.left, right: weight * sample.right }
+  })
+}
+
+// Compares the notes that one beat's bumps strike with the same piece without those bumps.
+fn expect_stronger_notes(beat: Size, trip: Voyage, beats: [Beat]) {
+  rest = List.filled(16 + river.closing_beats, Beat { ..beats[beat], bumps: [] })
+  without = tapered_from(beat, trip, beats[..beat] + rest)
+  with_them = tapered_from(beat, trip, beats[..beat + 1] + rest)
+  expect not beats[beat].bumps.is_empty()
+  for bump in beats[beat].bumps {
+    for sleeper in trip.sleepers[bump.left..bump.left + 2] {
+      expect note_power(with_them, sleeper.key) > note_power(without, sleeper.key)
+    }
+  }
+}
+
+test "in the bass, a bump doesn't silence a note that's a semitone from a louder one" {
+  (text, beat) = each(
+    ("deck D2~60 | E2~150 gong | F2~290\n0:03 log >>>>", 217),
+    ("deck B1~200 | C2~160 | E2~120 gong\n0:03 log >>>", 202),
+    ("deck B1~100 gong | C2~70\n0:03 log >>>>>", 190),
+  )
+
+  trip = voyage.parse(text)
+  expect_stronger_notes(beat, trip, river.sail(trip))
+}
+
 test "a knock isn't canceled by what's left of one in the beat before" {
   samples = mono(voyage.parse(trio), beats_with([(2, 0, each(0, 9999, deck.gap)), (3, 1, 0)]))
   expect level_at(samples[18_000..18_480], 1730.0) > 0.1
