@@ -218,6 +218,49 @@ test "in the bass, a bump doesn't silence a note that's a semitone from a louder
   expect_stronger_notes(beat, trip, river.sail(trip))
 }
 
+// Up to five sleepers whose notes meet or nearly meet each other, their overtones and the engine's.
+// Half of these decks start in the lowest octave.
+fn draw_cluster(edit rng: random.Rng) -> Voyage {
+  engine = Key(rng.between(21, if rng.below(2) == 0 { 32 } else { 84 }))
+  sleepers = List.filled_by(rng.between(2, 5), place => {
+    step = [0, 0, 0, 1, 1, 1, 2, 3, 12, 13, 19, 24][rng.below(12)]
+    voice = voyage.Voice.all[rng.below(3)]
+    voyage.Sleeper { label: "", key: Key(engine + step), rope: 100, voice, place }
+  })
+
+  Voyage { title: "", engine, place_count: sleepers.size, sleepers, rockings: [] }
+}
+
+// Up to 20 beats of bumps. The last has at least one, and they're the faintest, which are the
+// easiest to lose.
+fn draw_peal(edit rng: random.Rng, pair_count: Int) -> List<Beat> {
+  var beats = List.filled(rng.below(20), calm_beat()), last = calm_beat()
+  for edit beat in beats {
+    for left in 0..pair_count {
+      if rng.below(4) == 0 {
+        beat.bumps.push(deck.Bump { left, force: rng.below(deck.gap) })
+      }
+    }
+  }
+
+  sure = rng.below(pair_count)
+  for left in 0..pair_count {
+    if left == sure or rng.below(2) == 0 { last.bumps.push(deck.Bump { left, force: 0 }) }
+  }
+
+  beats + [last]
+}
+
+test "at every pitch, a bump strengthens both its notes, alone or in a chord" (seed: u64) {
+  set_time_limit(120s)
+  var rng = random.new(seed)
+  for _ in 0..4 {
+    trip = draw_cluster(edit rng)
+    beats = draw_peal(edit rng, trip.sleepers.size - 1)
+    expect_stronger_notes(beats.size - 1, trip, beats)
+  }
+}
+
 test "a knock isn't canceled by what's left of one in the beat before" {
   samples = mono(voyage.parse(trio), beats_with([(2, 0, each(0, 9999, deck.gap)), (3, 1, 0)]))
   expect level_at(samples[18_000..18_480], 1730.0) > 0.1
