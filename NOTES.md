@@ -5,7 +5,7 @@ None.
 
 ## Rules that must always hold
 1. Every bump has one gold tile, every gold tile is one bump, and no gold tile hides another.
-2. I can hear each bump, with both sleepers' notes, at just the moment where its tile lies.
+2. I can hear each bump, with both sleepers' notes at any pitch, at just the moment where its tile lies.
 3. Only neighbors collide, and two with only empty places between them are neighbors. They bump
    whenever they touch, and nobody boards onto, or swings through, anybody.
 4. Left alone, the deck always settles back to sleep with nobody left waiting, and the piece doesn't
@@ -31,7 +31,7 @@ None.
 - Whoever leaves at 0:00 counts in the heading, but has no ribbon. Whoever misses the boat has neither.
 - Bumps of different pairs in the same beat sound together, as a chord.
 - A bump adds to whatever is sounding, even where its notes meet another sleeper's, an overtone or
-  the engine. Notes that are close in pitch still waver against each other as they ring.
+  the engine. A note is struck harder if that's what it takes to make it stronger.
 - A harder bump is louder, but the faintest still rings at nearly half the hardest.
 - A line ends with LF or CR LF. Any other line break inside one is a mistake, even in a comment.
 - The river's lines may be in any order, and a time goes to the nearest beat. Causes that overlap add

@@ -49,6 +49,10 @@ to five arrows. More arrows push harder. `>` goes from the bow to the stern, and
 | `wake` | Sends one wave along the deck. |
 | `barge` | Sends 48 seconds of waves along the deck, the long ones first. |
 
+A bump strengthens both its notes at every pitch, taking both ears together over the next two seconds.
+Notes and overtones that are close in pitch may still waver against each other, and one ear alone may
+dip.
+
 ### Saying when it ends
 
     end 3:00
@@ -141,10 +145,11 @@ beats, lists them there and does nothing else to the hammocks is only tested.
 - That a leaver's note rings out, and a bump rings whoever hangs there then, from their place.
 - How it sounds: that a bump rings both notes on its moment, even a faint one or one in a chord, and
   that the bow is on the left. On random decks of three, a bump makes the sound louder than it would
-  have been, and each of its notes too, from C3 up, taking both ears together. One test finds the
-  strikes in both channels of each sample's WAV, and compares them with the gold tiles in its SVG to
-  the millisecond. These are measurements, and can't say whether an ear picks a faint bump out of a
-  loud peal.
+  have been within its own beat, and each of its notes too from C3 up. On random decks of two to five,
+  from A0 up, each note is stronger over the next two seconds. Those take both ears together. One test
+  finds the strikes in both channels of each sample's WAV, and compares them with the gold tiles in its
+  SVG to the millisecond. These are measurements, and can't say whether an ear picks a faint bump out
+  of a loud peal.
 - That a longer rope swings more slowly, for every length, and that a shove crosses a short deck.
 - That settling takes under ten minutes, and that everybody who waited has boarded or missed the boat.
 - The river's waves, that they reach the hammocks, and that a line changes no bump before its time.

@@ -1,6 +1,7 @@
 // Mixes the bumps and the engine into a WAV file.
 import math { pi }
 import ./deck { Beat, Berth }
+import ./hearing { Stereo }
 import ./river
 import ./voices { Chime, Engine, sample_rate }
 import ./pitch
@@ -12,8 +13,6 @@ const bytes_per_sample = 4  // Two channels of 16 bits.
 // The faintest touch still rings at nearly half the hardest, so that it is heard over the engine.
 fn loudness(force: Int) -> F64 { 1.0 - 0.55 * (-F64(force) / (0.3 * F64(deck.gap))).exp() }
 
-data Stereo { left: F64, right: F64 }
-
 // The bow is on the listener's left.
 fn pan(place: Int, place_count: Int) -> Stereo {
   angle = pi / 2.0 * (0.12 + 0.76 * (F64(place) + 0.5) / F64(place_count))
@@ -22,7 +21,7 @@ fn pan(place: Int, place_count: Int) -> Stereo {
 
 fn chime_for(trip: Voyage, berth: Berth) -> Chime {
   sleeper = trip.sleepers[berth.sleeper]
-  Chime(sleeper.voice, sleeper.key)
+  Chime(sleeper.voice, sleeper.key, pan(sleeper.place, trip.place_count))
 }
 
 // Each sleeper has their own chime from when they board. A leaver's rings out, and is then dropped,
@@ -39,14 +38,22 @@ fn change_chimes(edit chimes: Map<Size, Chime>, trip: Voyage, at: Size, beat: Be
 }
 
 fn strike_all(edit chimes: Map<Size, Chime>, beat: Beat, engine: Engine, time: F64) {
-  claim Chime.strike.calls.size == 2 * beat.bumps.size
+  claim Chime.strike_overtones.calls.size == 2 * beat.bumps.size
+  claim Chime.strike_note.calls.size == 2 * beat.bumps.size
 
   if beat.bumps.is_empty() { return }
 
+  berths = beat.berths.value
   var din = voices.Din(chimes.values(), engine, time)
   for bump in beat.bumps {
-    chimes[beat.berths.value[bump.left].sleeper].strike(loudness(bump.force), edit din)
-    chimes[beat.berths.value[bump.left + 1].sleeper].strike(loudness(bump.force), edit din)
+    chimes[berths[bump.left].sleeper].strike_overtones(loudness(bump.force), edit din)
+    chimes[berths[bump.left + 1].sleeper].strike_overtones(loudness(bump.force), edit din)
+  }
+
+  // The notes come last, since an overtone that lands on one of them could weaken it.
+  for bump in beat.bumps {
+    chimes[berths[bump.left].sleeper].strike_note(loudness(bump.force), edit din)
+    chimes[berths[bump.left + 1].sleeper].strike_note(loudness(bump.force), edit din)
   }
 }
 
@@ -54,7 +61,8 @@ fn strike_all(edit chimes: Map<Size, Chime>, beat: Beat, engine: Engine, time: F
 fn mix<E>(trip: Voyage, beats: [Beat], hear: fn([Stereo]) fails E) {
   // However long the piece or thick the chord, there are two strikes for each bump.
   claim if succeeds {
-    Chime.strike.calls.size == 2 * beats.sum(beat => beat.bumps.size)
+    Chime.strike_overtones.calls.size == 2 * beats.sum(beat => beat.bumps.size)
+      and Chime.strike_note.calls.size == 2 * beats.sum(beat => beat.bumps.size)
   }
 
   engine = Engine { hertz: pitch.hertz(trip.engine) }
@@ -70,10 +78,10 @@ fn mix<E>(trip: Voyage, beats: [Beat], hear: fn([Stereo]) fails E) {
       sample = Stereo { left: hum, right: hum }
     }
 
-    for sleeper, edit chime in chimes {
+    for _, edit chime in chimes {
       if chime.is_silent() { continue }
       chime.ring(edit solo)
-      share = pan(trip.sleepers[sleeper].place, trip.place_count)
+      share = chime.share
       for i, edit sample in block {
         sample.left += share.left * solo[i]
         sample.right += share.right * solo[i]

@@ -1,6 +1,8 @@
 // What a sleeper sounds like: a set of sine waves that ring when they're struck, and die away.
 import math { tau }
+import vectors { vec2 }
 import ./deck { beats_per_second }
+import ./hearing { Goal, Point, Sine, Stereo, on_circle }
 import ./pitch { Key }
 import ./voyage { Voice }
 
@@ -12,10 +14,11 @@ data Partial { ratio: F64, level: F64, seconds: F64 }
 
 fn partials(voice: Voice) -> List<Partial> {
   // Two ratios that are nearly the same shimmer. They can also cancel, so the note itself has one.
+  // It comes first.
   rows: List<(F64, F64, F64)> = match voice {
     :bell => [
-      (0.5, 0.16, 3.4),
       (1.0, 0.90, 2.8),
+      (0.5, 0.16, 3.4),
       (2.003, 0.16, 2.2),
       (2.0, 0.42, 1.7),
       (3.01, 0.26, 0.9),
@@ -24,8 +27,8 @@ fn partials(voice: Voice) -> List<Partial> {
       (6.8, 0.06, 0.12),
     ]
     :gong => [
-      (0.5, 0.22, 4.0),
       (1.0, 1.00, 4.0),
+      (0.5, 0.22, 4.0),
       (1.995, 0.30, 3.2),
       (2.01, 0.40, 2.4),
       (2.98, 0.24, 1.6),
@@ -40,7 +43,15 @@ fn partials(voice: Voice) -> List<Partial> {
 }
 
 // A point that circles the origin and spirals in. Its height is the sound.
-type Wave { x: F64 = 0.0, y: F64 = 0.0, turn_x: F64, turn_y: F64, level: F64, millihertz: Int }
+type Wave {
+  x: F64 = 0.0,
+  y: F64 = 0.0,
+  turn_x: F64,
+  turn_y: F64,
+  level: F64,
+  millihertz: Int,
+  seconds: F64,
+}
 
 fn to_millihertz(hertz: F64) -> Int {
   (1000.0 * hertz).round().to_int() else panic("a frequency is finite")
@@ -50,12 +61,26 @@ fn Wave.new(hertz: F64, level: F64, seconds: F64) -> Wave {
   angle = tau * hertz / F64(sample_rate)
   shrink = (-1.0 / (seconds * F64(sample_rate))).exp()
   millihertz = to_millihertz(hertz)
-  Wave { turn_x: shrink * angle.cos(), turn_y: shrink * angle.sin(), level, millihertz }
+  Wave { turn_x: shrink * angle.cos(), turn_y: shrink * angle.sin(), level, millihertz, seconds }
 }
 
-pub type Chime { waves: List<Wave> }
+fn Wave.sine(self, point: Point, share: Stereo) -> Sine {
+  Sine { hertz: F64(@millihertz) / 1000.0, seconds: @seconds, point, share }
+}
 
-pub fn Chime.new(voice: Voice, key: Key) -> Chime {
+// Moves on by a sample, and returns it.
+fn Wave.advance(edit self) -> F64 {
+  x = @x * @turn_x - @y * @turn_y
+  @y = @x * @turn_y + @y * @turn_x
+  @x = x
+  @y
+}
+
+// The first wave is the note itself. Where a strike makes its height jump, which would click,
+// `attack` takes that back and lets it in over a few milliseconds.
+pub type Chime { waves: List<Wave>, attack: Wave, pub readonly share: Stereo }
+
+pub fn Chime.new(voice: Voice, key: Key, share: Stereo) -> Chime {
   hertz = pitch.hertz(key)
   sustain = (pitch.hertz(60) / hertz).pow(0.3)
   tones = partials(voice)
@@ -65,30 +90,51 @@ pub fn Chime.new(voice: Voice, key: Key) -> Chime {
   // The knock of the bump is over within a beat, so each one stands out from a note that's ringing.
   // A low note is slow to speak, so it knocks harder.
   knock = max(sustain, 1.0)
-  Chime { waves: tones + [Wave(1730.0, 0.2 * knock, 0.012), Wave(3370.0, 0.14 * knock, 0.006)] }
+  waves = tones + [Wave(1730.0, 0.2 * knock, 0.012), Wave(3370.0, 0.14 * knock, 0.006)]
+  Chime { waves, attack: Wave(hertz, 0.0, 0.003), share }
 }
 
-// Everything that's sounding at one moment, as the sum of the waves' points at each frequency.
-pub type Din { by_millihertz: Map<Int, (F64, F64)> }
+// Everything that's sounding at the start of a beat. `by_millihertz` is the sum of all the waves'
+// points at each frequency. The chimes' are also kept apart, as what was ringing and what the
+// beat's strikes have added.
+pub type Din {
+  by_millihertz: Map<Int, (F64, F64)> = Map(),
+  ringing: List<Sine> = [],
+  added: List<Sine> = [],
+  engine: Engine,
+  time: F64,
+}
 
 pub fn Din.new(chimes: [Chime], engine: Engine, time: F64) -> Din {
-  var din = Din { by_millihertz: Map() }
+  var din = Din { engine, time }
   for chime in chimes {
-    for wave in chime.waves { din.add(wave.millihertz, wave.x, wave.y) }
+    for wave in chime.waves {
+      din.ringing.push(wave.sine(vec2(wave.x, wave.y), chime.share))
+    }
   }
 
-  for tone in engine_tones {
-    angle = engine.angle(tone, time)
-    level = engine_volume(time) * tone.level
-    din.add(to_millihertz(tone.ratio * engine.hertz), level * angle.cos(), level * angle.sin())
-  }
-
+  for sine in din.ringing + engine.sines(time, engine_volume(time)) { din.sum(sine) }
   din
 }
 
-fn Din.add(edit self, millihertz: Int, x: F64, y: F64) {
-  edit point = @by_millihertz.get_or_insert(millihertz, (0.0, 0.0))
-  point = (point.0 + x, point.1 + y)
+fn Din.sum(edit self, sine: Sine) {
+  edit point = @by_millihertz.get_or_insert(to_millihertz(sine.hertz), (0.0, 0.0))
+  point = (point.0 + sine.point.x, point.1 + sine.point.y)
+}
+
+// What a strike has to reach for its note to be stronger, over each span of listening.
+fn Din.goals(self, strike: Sine) -> List<Goal> {
+  ringing = near(@ringing, strike.hertz)
+  added = near(@added, strike.hertz)
+  hearing.spans_for(strike.hertz).map(span => {
+    drone = @engine.sines(@time, engine_volume(@time + span.seconds / 2.0))
+    span.goal(strike, drone + copy ringing, added)
+  })
+}
+
+// Farther off than this, a wave counts for a few hundredths at most, even within one beat.
+fn near(sines: [Sine], hertz: F64) -> List<Sine> {
+  sines.filter(sine => (sine.hertz - hertz).abs() < 100.0)
 }
 
 // How fast the sound is rising around a frequency. A beat is too short to tell close frequencies
@@ -107,43 +153,86 @@ fn Din.slope(self, millihertz: Int) -> F64 {
   slope
 }
 
-// Adds energy at each wave's frequency without moving its height, by pushing it the way that the
-// din is already going. A push the other way could cancel something that's still sounding, whether
-// in this chime, another or the engine, and the bump would be lost.
-pub fn Chime.strike(edit self, loudness: F64, edit din: Din) {
-  for edit wave in @waves {
-    direction = if din.slope(wave.millihertz) < 0.0 { -1.0 } else { 1.0 }
-    added = loudness * wave.level
-    along = max(direction * wave.x, 0.0)
-    push = direction * ((along * along + added * added).sqrt() - along)
-    wave.x += push
-    din.add(wave.millihertz, push, 0.0)
+// The way that the din is already going at a wave's frequency, which doesn't move the wave's
+// height. A push the other way could cancel something that's still sounding, whether in this chime,
+// another or the engine, and the bump would be lost.
+fn Din.direction(self, wave: Wave) -> Point {
+  vec2(if @slope(wave.millihertz) < 0.0 { -1.0 } else { 1.0 }, 0.0)
+}
+
+// A strike adds its energy to a wave, so it pushes less on one that's already going that way.
+fn Wave.usual_push(self, loudness: F64, direction: Point) -> F64 {
+  added = loudness * @level
+  along = max(vec2(@x, @y).dot(direction), 0.0)
+  (along * along + added * added).sqrt() - along
+}
+
+fn Chime.push(edit self, index: Size, push: Point, edit din: Din) {
+  edit wave = @waves[index]
+  wave.x += push.x
+  wave.y += push.y
+  @attack.y -= push.y
+  sine = wave.sine(push, @share)
+  din.sum(sine)
+  din.added.push(sine)
+}
+
+// Strikes every wave but the note itself.
+pub fn Chime.strike_overtones(edit self, loudness: F64, edit din: Din) {
+  for i in 1..@waves.size {
+    direction = din.direction(@waves[i])
+    @push(i, direction.scale(@waves[i].usual_push(loudness, direction)), edit din)
   }
 }
 
-pub fn Chime.is_silent(self) -> Bool { @waves.all(wave => wave.x == 0.0 and wave.y == 0.0) }
+const directions: List<Point> = List.filled_by(16, i => on_circle(tau * F64(i) / 16.0))
+
+// Makes the note stronger. The din's direction may be set by a louder note nearby, and go against
+// this one, so if the usual push isn't enough, it takes the gentlest that is.
+pub fn Chime.strike_note(edit self, loudness: F64, edit din: Din) {
+  note = @waves[0]
+  goals = din.goals(note.sine(vec2(loudness * note.level, 0.0), @share))
+  var direction = din.direction(note)
+  if note.enough_push(loudness, direction, goals) > note.usual_push(loudness, direction) {
+    direction = directions.min_by(other => note.enough_push(loudness, other, goals))
+      else panic("there are directions")
+  }
+
+  @push(0, direction.scale(note.enough_push(loudness, direction, goals)), edit din)
+}
+
+fn Wave.enough_push(self, loudness: F64, direction: Point, goals: [Goal]) -> F64 {
+  var push = @usual_push(loudness, direction)
+  for goal in goals { push = max(push, goal.push(direction)) }
+  push
+}
+
+fn Wave.is_silent(self) -> Bool { @x == 0.0 and @y == 0.0 }
+
+pub fn Chime.is_silent(self) -> Bool { @waves.all(wave => wave.is_silent()) }
+
+// This is far below what 16 bits can hold, and it keeps the waves away from slow, tiny floats.
+fn Wave.stop_if_faint(edit self) {
+  if @x.abs() + @y.abs() < 1e-6 {
+    @x = 0.0
+    @y = 0.0
+  }
+}
 
 // Fills `samples` with what comes next.
 pub fn Chime.ring(edit self, edit samples: [F64]) {
   for edit sample in samples {
     var sum = 0.0
-    for edit wave in @waves {
-      x = wave.x * wave.turn_x - wave.y * wave.turn_y
-      wave.y = wave.x * wave.turn_y + wave.y * wave.turn_x
-      wave.x = x
-      sum += wave.y
-    }
-
+    for edit wave in @waves { sum += wave.advance() }
     sample = sum
   }
 
-  // This is far below what 16 bits can hold, and it keeps the waves away from slow, tiny floats.
-  for edit wave in @waves {
-    if wave.x.abs() + wave.y.abs() < 1e-6 {
-      wave.x = 0.0
-      wave.y = 0.0
-    }
+  if not @attack.is_silent() {
+    for edit sample in samples { sample += @attack.advance() }
   }
+
+  for edit wave in @waves { wave.stop_if_faint() }
+  @attack.stop_if_faint()
 }
 
 // One of the engine's sine waves. It slips by `drift` radians a second against its multiple of the
@@ -168,6 +257,17 @@ fn Engine.angle(self, tone: Tone, time: F64) -> F64 {
 }
 
 fn engine_volume(time: F64) -> F64 { engine_level * min(time / engine_start_seconds, 1.0) }
+
+// Its tones at one moment, without their throb. They're in both ears, and as good as never die
+// away.
+fn Engine.sines(self, time: F64, volume: F64) -> List<Sine> {
+  engine_tones.map(tone => Sine {
+    hertz: tone.ratio * @hertz + tone.drift / tau,
+    seconds: 1e6,
+    point: on_circle(@angle(tone, time)).scale(volume * tone.level),
+    share: Stereo { left: 1.0, right: 1.0 },
+  })
+}
 
 pub fn Engine.drone(self, time: F64) -> F64 {
   throb = (tau * 4.0 * time).sin()

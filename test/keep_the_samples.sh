@@ -12,9 +12,9 @@ done
 
 diff - sums << END
 2079819752 7994 night-boat.list
-3705637562 28320044 night-boat.wav
+176127337 28320044 night-boat.wav
 1542242928 1042523 night-boat.svg
 3172056505 13623 two-ports.list
-1729871441 42192044 two-ports.wav
+3935697798 42192044 two-ports.wav
 3538731108 1162805 two-ports.svg
 END

@@ -30,10 +30,10 @@ test "$(grep -c "class='gold'" crowd.svg)" -eq "$("$PROGRAM" crowd.txt | wc -l)"
 cksum bumps a.wav a.svg crowd.list crowd.wav crowd.svg > sums
 diff - sums << END
 3173109074 108 bumps
-4276402315 7440044 a.wav
+2646343718 7440044 a.wav
 2980168719 142226 a.svg
 1091757820 52038 crowd.list
-2825877672 29424044 crowd.wav
+2706439319 29424044 crowd.wav
 3502533373 8334467 crowd.svg
 END
 
