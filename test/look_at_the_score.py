@@ -89,6 +89,16 @@ def check_gold(score, columns, listed):
     assert glows == [(tile.left + COLUMN / 2, tile.middle) for tile in score.all("gold")]
 
 
+def check_gold_touches_its_ribbons(score, beats):
+    """Halfway along its column, each gold tile's middle is between its two ribbons, and it reaches both."""
+    columns = score.columns()
+    bumps = [(at, list(beat.offsets).index(upper)) for at, beat in enumerate(beats) for upper, _ in beat.bumps]
+    for tile, (at, index) in zip(score.all("gold"), bumps, strict=True):
+        (_, above), (below, _) = (ribbon.section(0.5) for ribbon in columns[at / 8][index : index + 2])
+        assert score.moment(tile) == at / 8
+        assert tile.top <= above <= tile.middle <= below <= tile.bottom, (tile.words, above, tile.middle, below)
+
+
 def check_nothing_covers_gold(score):
     laid = []
     for shape in score.shapes:
@@ -233,6 +243,15 @@ for voyage in voyages + [model.with_random_end(voyage, dice) for voyage in voyag
     check_changing_deck(score, voyage)
     check_nothing_covers_gold(score)
     check_lettering(score)
+
+HARD_SWINGS = [
+    "deck Ana C4~80 | Bia E4~250 | Caio G4~250 | Davi C5~250\n"
+    "0:04 roll >>>>>\n0:07 roll <<<<\n0:07 wake <<<<<\n0:10 roll >>>",
+    "deck C4~250 | D4~140 | E4~140 | G4~160 | A4~250\n0:03 wake <<<<<\n0:12 log <<<<<",
+]
+for voyage in HARD_SWINGS:
+    score, _ = draw(voyage)
+    check_gold_touches_its_ribbons(score, model.sail(voyage)[2])
 
 # Both samples fit beside the scroll bar of a window that's 1920 pixels wide, however long they are.
 for voyage in [VOYAGES["sample"], VOYAGES["sample"] + "end 20:00", CHANGING_DECKS[0]]:

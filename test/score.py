@@ -26,6 +26,13 @@ class Shape:
         self.left, self.top, self.right, self.bottom = min(xs), min(ys), max(xs), max(ys)
         self.middle = (self.top + self.bottom) / 2
 
+    def section(self, share):
+        """Its top and bottom, where an upright line crosses it this share of the way along."""
+        x = self.left + share * (self.right - self.left)
+        sides = zip(self.points, self.points[1:] + self.points[:1])
+        ys = [a + (b - a) * (x - p) / (q - p) for (p, a), (q, b) in sides if p != q and min(p, q) <= x <= max(p, q)]
+        return min(ys), max(ys)
+
     def holds(self, other):
         across = self.left <= other.left and other.right <= self.right
         return across and self.top <= other.top and other.bottom <= self.bottom
@@ -150,6 +157,6 @@ class Score:
     def columns(self):
         """The ribbons' tiles at each moment, from the top down."""
         columns = {}
-        for tile in sorted(self.all("ribbon"), key=lambda tile: tile.middle):
+        for tile in sorted(self.all("ribbon"), key=lambda tile: tile.section(0.5)):
             columns.setdefault(self.moment(tile), []).append(tile)
         return dict(sorted(columns.items()))
