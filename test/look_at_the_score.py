@@ -99,6 +99,20 @@ def check_gold_touches_its_ribbons(score, beats):
         assert tile.top <= above <= tile.middle <= below <= tile.bottom, (tile.words, above, tile.middle, below)
 
 
+def check_ribbons_are_unbroken_and_in_order(score, beats):
+    columns, ends = score.columns(), {}
+    for at, beat in enumerate(beats):
+        tiles = columns.get(at / 8, [])
+        for share in (0, 0.25, 0.5, 0.75, 1):
+            for upper, lower in zip(tiles, tiles[1:]):
+                assert upper.section(share)[1] < lower.section(share)[0], ("two ribbons overlap", at, share)
+        for sleeper, tile in zip(beat.offsets, tiles, strict=True):
+            shore = score.panels[at // 240].top
+            start, end = ((hue(tile.fill), *(y - shore for y in tile.section(share))) for share in (0, 1))
+            assert ends.get(sleeper, start) == start, ("the ribbon is broken", at, sleeper)
+            ends[sleeper] = end
+
+
 def check_nothing_covers_gold(score):
     laid = []
     for shape in score.shapes:
@@ -188,6 +202,20 @@ def check_changing_deck(score, voyage):
     assert marks == [(at / 8, f"{sleeper.label} {words} · place {sleeper.place + 1}") for at, sleeper, words in moves]
 
 
+def stormy_voyage(dice):
+    """A few sleepers in the hardest swings, who leave and board in the thick of them."""
+    ropes = [dice.choice([10, 30, 80, 250, 1000]) for _ in range(dice.randint(2, 6))]
+    start, lines = dice.choice([0, 220]), ["deck " + " | ".join(f"C4~{rope}" for rope in ropes)]
+    for _ in range(dice.randint(3, 12)):
+        cause = dice.choice(["log", "log", "roll", "wake"])
+        lines.append(f"{model.clock(start + dice.randrange(30))} {cause} {dice.choice('<>') * 5}")
+    for place in dice.sample(range(len(ropes)), dice.randrange(len(ropes))):
+        at = start + dice.randrange(40)
+        lines.append(f"{model.clock(at)} leave {place + 1}")
+        lines.append(f"{model.clock(at + dice.choice([0, 1, 5]))} board {place + 1} D4~{dice.choice(ropes)}")
+    return "\n".join(lines)
+
+
 def draw(voyage):
     """Gives a voyage's score, and its list of bumps."""
     pathlib.Path("voyage.txt").write_text(voyage, "utf-8")
@@ -249,9 +277,11 @@ HARD_SWINGS = [
     "0:04 roll >>>>>\n0:07 roll <<<<\n0:07 wake <<<<<\n0:10 roll >>>",
     "deck C4~250 | D4~140 | E4~140 | G4~160 | A4~250\n0:03 wake <<<<<\n0:12 log <<<<<",
 ]
-for voyage in HARD_SWINGS:
-    score, _ = draw(voyage)
-    check_gold_touches_its_ribbons(score, model.sail(voyage)[2])
+for voyage in HARD_SWINGS + [VOYAGES["sample"], CHANGING_DECKS[0]] + [stormy_voyage(dice) for _ in range(40)]:
+    print(voyage, flush=True)
+    score, beats = draw(voyage)[0], model.sail(voyage)[2]
+    check_gold_touches_its_ribbons(score, beats)
+    check_ribbons_are_unbroken_and_in_order(score, beats)
 
 # Both samples fit beside the scroll bar of a window that's 1920 pixels wide, however long they are.
 for voyage in [VOYAGES["sample"], VOYAGES["sample"] + "end 20:00", CHANGING_DECKS[0]]:
