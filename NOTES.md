@@ -4,7 +4,8 @@
 None.
 
 ## Rules that must always hold
-1. Every bump has one gold tile, every gold tile is one bump, and no gold tile hides another.
+1. Every bump has one gold tile, every gold tile is one bump, and no gold tile hides another. Each is
+   drawn between its own two ribbons, touching both.
 2. I can hear each bump, with both sleepers' notes at any pitch, at just the moment where its tile lies.
 3. Only neighbors collide, and two with only empty places between them are neighbors. They bump
    whenever they touch, and nobody boards onto, or swings through, anybody.
@@ -29,6 +30,8 @@ None.
   is reported, even if it's a number that the deck doesn't have.
 - Each `board` line is a new sleeper, so somebody who comes back counts again in the heading.
 - Whoever leaves at 0:00 counts in the heading, but has no ribbon. Whoever misses the boat has neither.
+- A newcomer's ribbon starts at rest. Where a neighbor's would run into a leaver's last tile, all the
+  ribbons stay level for that half column, and then catch up.
 - Bumps of different pairs in the same beat sound together, as a chord.
 - A bump adds to whatever is sounding, even where its notes meet another sleeper's, an overtone or
   the engine. A note is struck harder if that's what it takes to make it stronger.

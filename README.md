@@ -88,6 +88,7 @@ the nearest eighth of a second, with leavings first, so one sleeper can replace 
 
 Time runs to the right, thirty seconds to a panel, and a column of tiles is an eighth of a second.
 Each sleeper is a ribbon, with the bow at the top. A bump sounds at the left edge of its gold tile.
+Halfway along its column, that tile lies between its own two ribbons, and touches both.
 In a browser, a score of any length opens with 14-pixel lettering, and you can scroll and zoom it. Both
 samples fit a window that's 1920 pixels wide. Point at a tile to see its time and its two sleepers.
 
@@ -108,8 +109,7 @@ second, and a graze between two beats isn't seen.
   everyone is still for those four seconds. That a piece is no longer than it needs to be is only
   tested, and so is that the sound, the score and `the end` show its length.
 - Each bump is given one gold tile, where its two hammocks meet, and no two tiles of one beat overlap.
-  Ribbons are drawn smoothed, which the proof leaves out, so in a hard swing a tile can lie between the
-  wrong two ribbons. REVIEWS.md has an example.
+  That the ribbons are drawn through those same points is only tested.
 - Each ribbon stays inside its panel, no panel covers another, and the page is tall enough for all of
   them. A panel's marks for boardings, leavings and misses each have their own room.
 - The sound has two strikes for each bump. Whose notes they are, when and how loud is only tested.
@@ -135,6 +135,8 @@ beats, lists them there and does nothing else to the hammocks is only tested.
   names, and has no other shape painted over it. The lettering is on the page and doesn't overlap,
   going by the widths of DejaVu Serif. Each has a size in pixels at which its lettering is at least 12
   high. No test renders the picture.
+- That in both samples and 42 hard swings, each gold tile is between its own two ribbons as they're
+  drawn and touches both, and that ribbons are unbroken and never overlap.
 - Whole voyages with empty places, boardings and leavings. The lists of 400 random ones, 100 with an
   `end`, match a plain model's. So do the ribbons, gold tiles, names, numbers, marks and heading of 41
   scores, in which each ribbon differs in color from the one before it.

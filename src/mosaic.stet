@@ -3,7 +3,7 @@
 import markup
 import random
 import ./deck { Beat, Berth, beats_per_second }
-import ./layout { ribbon_width, ribbon_y }
+import ./layout { Seam, ribbon_width, ribbon_y }
 import ./river
 import ./voyage { Voyage }
 import ./water
@@ -252,23 +252,26 @@ fn opening(trip: Voyage, beats: [Beat], frame: Frame) -> Text {
 
 fn clock(beat: Size) -> Text { voyage.format_time(beat).cut('.').0 }
 
-// The middle of a sleeper's ribbon, or none if they aren't aboard.
-fn find_ribbon(beat: Beat, berth: Berth) -> Int? {
-  i = beat.berths.value.partition_point(other => other.place < berth.place)
-  if beat.berths.value.get(i) == berth { ribbon_y(berth.place, beat.offsets[i]) } else { none }
+// The seams of a panel's columns, from the first one's left edge to the last one's right.
+fn seams(beats: [Beat], first: Size, end: Size) -> List<Seam> {
+  List.filled_by(
+    end - first + 1,
+    i => Seam(beats[max(first + i - 1, 0)], beats[min(first + i, beats.size - 1)]),
+  )
 }
 
-// A tile's upper and lower edges run from halfway to the beat before, to halfway to the beat after.
-fn ribbon(beats: [Beat], first: Size, end: Size, berth: Berth, color: Size) -> Text {
+// A tile runs from seam to seam, and bends halfway to pass through where its hammock hangs. That's
+// where a gold tile is laid, so a straight tile could miss its gold.
+fn ribbon(beats: [Beat], first: Size, seams: [Seam], berth: Berth, color: Size) -> Text {
   var rng = random.new(u64(first + berth.place)), svg = "<g class='ribbon'>"
-  for at in first..end {
-    now = find_ribbon(beats[at], berth) else continue
-    before = find_ribbon(beats[max(at - 1, 0)], berth) else now
-    after = find_ribbon(beats[min(at + 1, beats.size - 1)], berth) else now
-    start = F64(before + now - tile_height) / 2.0
-    rise = F64(after - before) / 2.0
-    x = (at - first) * column_width
-    outline = "M{x} {start}l{column_width} {rise}v{tile_height}l-{column_width} {-rise}z"
+  half = column_width / 2
+  for column in 0..seams.size - 1 {
+    middle = F64(layout.find_ribbon(beats[first + column], berth) else continue)
+    start = seams[column].y(berth)
+    (rise_in, rise_out) = (middle - start, seams[column + 1].y(berth) - middle)
+    top =
+      "M{column * column_width} {start - F64(tile_height) / 2.0}l{half} {rise_in}l{half} {rise_out}"
+    outline = "{top}v{tile_height}l-{half} {-rise_out}l-{half} {-rise_in}z"
     svg.add("<path fill='{ribbon_color(color, rng.between(-6, 6))}' d='{outline}'/>")
   }
 
@@ -351,8 +354,9 @@ pub fn write_svg<E>(trip: Voyage, beats: [Beat], add: fn([u8]) fails E) {
     add(captions(trip, beats, frame, first, end))
     add("<svg width='{panel_width}' height='{frame.height}'><use href='#water'/></svg>\n")
     add("<g transform='translate(0 {-frame.top})'>\n")
+    panel_seams = seams(beats, first, end)
     for berth in beats[first].berths.value + newcomers(beats[first + 1..end]) {
-      add(ribbon(beats, first, end, berth, frame.colors[berth.sleeper]))
+      add(ribbon(beats, first, panel_seams, berth, frame.colors[berth.sleeper]))
     }
 
     add(gold(trip, beats, first, end))

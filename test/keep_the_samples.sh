@@ -13,8 +13,8 @@ done
 diff - sums << END
 2079819752 7994 night-boat.list
 176127337 28320044 night-boat.wav
-1542242928 1042523 night-boat.svg
+949646958 1175182 night-boat.svg
 3172056505 13623 two-ports.list
 3935697798 42192044 two-ports.wav
-3538731108 1162805 two-ports.svg
+1535055764 1306246 two-ports.svg
 END

@@ -46,6 +46,14 @@ def hue(fill):
     return int(re.match(r"hsl\((\d+),", fill)[1])
 
 
+def spine(tile):
+    """Gives a ribbon's middle at its tile's left edge, halfway along and at its right edge."""
+    sections = [tile.section(share) for share in (0, 0.5, 1)]
+    [thickness] = {bottom - top for top, bottom in sections}
+    assert thickness > COLUMN == tile.right - tile.left
+    return [top + thickness / 2 for top, _ in sections]
+
+
 def follow_ribbons(score, columns):
     """Gives each sleeper's name, from the top down, and their depth in its panel at each moment."""
     count = len(columns[0])
@@ -59,16 +67,14 @@ def follow_ribbons(score, columns):
             assert swatch.middle == panel.top + rest and abs(name.top - swatch.middle) < COLUMN
             assert name.words == names[place].words and name.left < swatch.left < panel.left
 
-        # Each edge of a tile is halfway between two beats, so the swing can be traced back from there.
-        depths, depth, edge = {}, rest, rest
+        # A tile passes through its own beat's depth, and each of its edges is halfway between two beats.
+        depths, after, edge = {}, rest, rest
         for moment, column in reversed(columns.items()):
             tile = column[place]
-            a, b, c, d = (y - score.panels[score.panel_of(tile)].top for _, y in tile.points)
-            assert (b + c) / 2 == edge, ("the ribbon is broken", place, moment)
-            assert d - a == c - b > COLUMN and tile.right - tile.left == COLUMN
+            start, depth, end = (y - score.panels[score.panel_of(tile)].top for y in spine(tile))
+            assert end == edge == (depth + after) / 2, ("the ribbon is broken", place, moment)
             assert hue(tile.fill) == hue(swatches[place].fill)
-            depths[moment], edge = depth, (a + d) / 2
-            depth = 2 * edge - depth
+            depths[moment], after, edge = depth, depth, start
         yield names[place].words, depths
 
 
@@ -77,7 +83,7 @@ def check_gold(score, columns, listed):
     assert [tile.words for tile in score.all("gold")] == listed
     for tile in score.all("gold"):
         moment, shore = score.moment(tile), score.panels[score.panel_of(tile)].top
-        lower = sum(ribbon.middle < tile.middle for ribbon in columns[moment])
+        lower = sum(spine(ribbon)[1] < tile.middle for ribbon in columns[moment])
         assert 0 < lower < len(names), tile
         time, pair = tile.words.split("  ")
         assert (moment, f"{names[lower - 1]} | {names[lower]}") == (seconds(time), pair), (moment, tile)
@@ -165,15 +171,24 @@ def check_changing_deck(score, voyage):
         """Measured from the middle of the number of the sleeper's place."""
         return numbers[at // 240 * place_count + sleeper.place].top - 9 + offset * 36 // model.GAP
 
+    def seam(at, edge, sleeper):
+        """Halfway from one beat to the next, unless that brings two ribbons of the first too close."""
+        before, after = beats[max(edge - 1, 0)].offsets, beats[min(edge, len(beats) - 1)].offsets
+
+        def halfway(one):
+            return (depth(at, one, before.get(one, 0)) + depth(at, one, after.get(one, before.get(one)))) / 2
+
+        ys = [halfway(one) for one in before] if before.keys() - after.keys() else []
+        is_crowded = any(lower - upper < 22 for upper, lower in zip(ys, ys[1:]))
+        return depth(at, sleeper, before.get(sleeper, 0)) if is_crowded else halfway(sleeper)
+
     # There's a tile for each sleeper aboard and no other, and a ribbon doesn't join the one before it.
     hues = {}
     assert len(score.all("ribbon")) == sum(len(beat.offsets) for beat in beats)
     for at, beat in enumerate(beats):
         for tile, (sleeper, offset) in zip(columns.get(at / 8, []), beat.offsets.items(), strict=True):
-            around = [beats[max(at - 1, 0)], beat, beats[min(at + 1, len(beats) - 1)]]
-            before, now, after = (depth(at, sleeper, near.offsets.get(sleeper, offset)) for near in around)
-            a, b, c, d = (y for _, y in tile.points)
-            assert (a + d, b + c) == (before + now, now + after), (at, sleeper)
+            expected = [seam(at, at, sleeper), depth(at, sleeper, offset), seam(at, at + 1, sleeper)]
+            assert spine(tile) == expected, (at, sleeper)
             assert hues.setdefault(sleeper, hue(tile.fill)) == hue(tile.fill)
     for place in range(place_count):
         in_turn = [color for sleeper, color in hues.items() if sleeper.place == place]

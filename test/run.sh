@@ -31,10 +31,10 @@ cksum bumps a.wav a.svg crowd.list crowd.wav crowd.svg > sums
 diff - sums << END
 3173109074 108 bumps
 2646343718 7440044 a.wav
-2980168719 142226 a.svg
+4053255437 148002 a.svg
 1091757820 52038 crowd.list
 2706439319 29424044 crowd.wav
-3502533373 8334467 crowd.svg
+1716838970 9410065 crowd.svg
 END
 
 # The last time that a voyage can name.
