@@ -301,6 +301,21 @@ test "a newcomer feels the rest of a wave that has passed empty places" with sce
   expect_list(text, list)
 }
 
+test "a dash later in a name is part of it" with scenarios {
+  text = """
+    deck Ana-Maria C4~100 | - | Bia - the cook E4~140
+    0:10 board 2 Zé-Rui G4~120
+    0:20 leave 3
+    0:30 leave 1
+    """
+  list = """
+    0:10.000  Zé-Rui G4 boards
+    0:20.000  Bia - the cook E4 leaves
+    0:30.000  Ana-Maria C4 leaves
+    """
+  expect_list(text, list)
+}
+
 const pair = "deck Ana C4~100 | Bia E4~140\n0:01 log >>\n"
 
 const pair_bumps = """

@@ -132,6 +132,14 @@ test "a mistake in a boarding or a leaving goes by the written times, and has it
   expect complaint("deck Ana C4~100 | -\n{lines}").first_bytes(start.size) == start
 }
 
+test "a name can't begin with a dash, and on the deck that's likely a forgotten |" {
+  slip = "title A Slip\ndeck Ana C4~100 | - Bia E4~140 | Caio G4~120\n0:30 leave 3\n"
+  expect complaint(slip)
+    == "line 2: a name can't begin with -, so put a | after the empty place in '- Bia E4~140'"
+  expect complaint("deck Ana C4~100 | -\n0:01 log >\n0:10 board 2 -Bia E4~140\n")
+    == "line 3: a name can't begin with -, as it does in '-Bia E4~140'"
+}
+
 test "blank lines and comments count toward a mistake's line, and the first mistake is reported" {
   var lines: List<Text> = example.lines().map(line => "{line}")
   index = each(0..=lines.size)
