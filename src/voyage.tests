@@ -140,6 +140,21 @@ test "a name can't begin with a dash, and on the deck that's likely a forgotten 
     == "line 3: a name can't begin with -, as it does in '-Bia E4~140'"
 }
 
+table Entry | words: Str {
+  empty     | "-"
+  nameless  | "E4~140"
+  named     | "Bia E4~140"
+  voiced    | "Zé-Rui G4~120 gong"
+}
+
+test "whichever | is forgotten, the deck is refused and never renumbered" (row: [Entry; 4]) {
+  entries = row.map(entry => Text(entry.words)) + ["Ana C4~100"]
+  expect parse("deck {entries.join(" | ")}").place_count == 5
+  at = each(1..5)
+  slip = "{entries[..at].join(" | ")}{each("", " ", "\t")}{entries[at..].join(" | ")}"
+  expect complaint("title A Slip\ndeck {slip}").starts_with("line 2: ")
+}
+
 test "blank lines and comments count toward a mistake's line, and the first mistake is reported" {
   var lines: List<Text> = example.lines().map(line => "{line}")
   index = each(0..=lines.size)
