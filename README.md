@@ -29,7 +29,7 @@ A second sample, `voyages/two-ports.txt`, calls at two ports and changes its har
 
 The one `deck` line hangs the hammocks from bow to stern, with `|` between them. Each has an
 optional name, then `PITCH~ROPE`, then an optional voice. A `-` is an empty place, but the line needs
-at least one sleeper.
+at least one sleeper. A name can't begin with `-`, here or in a `board` line, but may have one later.
 
 - A pitch is from `A0` to `C8`, with `#` or `b`. Middle C is `C4`.
 - A rope is from 10 to 1000 centimeters. 100 swings there and back in about four seconds, and 400 in

@@ -196,9 +196,14 @@ fn parse_key(name: Str) -> Key {
 }
 
 // Reads "Dona Iara D3~180 gong". The name and the voice may be left out.
-fn parse_sleeper(entry: Str, place: Size) -> Sleeper {
+fn parse_sleeper(entry: Str, place: Size, is_newcomer: Bool = false) -> Sleeper {
   (before, some(after)) = entry.cut('~')
     else fail mistake("expected a sleeper such as 'Iara D3~180', but found '{entry}'")
+
+  if entry.starts_with("-") {
+    advice = if is_newcomer { "as it does" } else { "so put a | after the empty place" }
+    fail mistake("a name can't begin with -, {advice} in '{entry}'")
+  }
 
   if after.has('~') { fail mistake("put a | between the sleepers in '{entry}'") }
   key = parse_key(before.words().last() else "")
@@ -237,7 +242,8 @@ fn parse_booking(time: Str, words: Str, line_number: Int) -> Booking {
   if words.has('|') { fail mistake("board takes one sleeper, so give each a line") }
 
   // The newcomer is given their place once it's been checked.
-  Booking { line_number, beat, place_number, newcomer: parse_sleeper((entry else "").trim(), 0) }
+  newcomer = parse_sleeper((entry else "").trim(), 0, is_newcomer: true)
+  Booking { line_number, beat, place_number, newcomer }
 }
 
 fn parse_place_number(digits: Str) -> Int? { Int.of(try digits.parse_digits(10)) }
