@@ -89,8 +89,9 @@ the nearest eighth of a second, with leavings first, so one sleeper can replace 
 Time runs to the right, thirty seconds to a panel, and a column of tiles is an eighth of a second.
 Each sleeper is a ribbon, with the bow at the top. A bump sounds at the left edge of its gold tile.
 Halfway along its column, that tile lies between its own two ribbons, and touches both.
-In a browser, a score of any length opens with 14-pixel lettering, and you can scroll and zoom it. Both
-samples fit a window that's 1920 pixels wide. Point at a tile to see its time and its two sleepers.
+In a browser, a score of any length has 14-pixel lettering, and you can scroll and zoom it, though one
+of several hours is very slow to load. Both samples fit a window that's 1920 pixels wide. Point at a
+tile to see its time and its two sleepers.
 
 If a voyage has an empty place, a boarding or a leaving, each panel numbers the places and names
 whoever hangs there as it starts. A ribbon runs only while its sleeper is aboard, in a different color
@@ -112,7 +113,8 @@ second, and a graze between two beats isn't seen.
   That the ribbons are drawn through those same points is only tested.
 - Each ribbon stays inside its panel, no panel covers another, and the page is tall enough for all of
   them. A panel's marks for boardings, leavings and misses each have their own room.
-- The sound has two strikes for each bump. Whose notes they are, when and how loud is only tested.
+- The sound has two strikes for each bump. Whose notes they are, when, how loud and that they make
+  those notes stronger is only tested.
 - Only saving the sound and saving the score can change a file, and neither starts until the file
   system has said that its output isn't the voyage being played, and what the file holds has been
   checked. That this check refuses every other voyage, and that each save then writes just its output, is

@@ -1,5 +1,8 @@
 # Reviews
 
+Each says what was true when it was written. Since then, both bugs have been fixed, and so have the first
+four of the second look's points for the owner. The first look's question about `end` is settled.
+
 ## 2027-01-07, after the `end` line
 
 ### Bug: in a hard swing, a gold tile is drawn between the wrong two ribbons
