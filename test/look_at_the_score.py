@@ -254,7 +254,8 @@ for title, voyage in VOYAGES.items():
 
 # No words are wider than a run of their widest letter. A / | or ~ means something in a voyage.
 for letter in sorted(set(lettering.WIDTHS) - set(" /|~")):
-    score, _ = draw(f"title {letter * 200}\ndeck {letter * 200} C4~100")
+    start = "i" if letter == "-" else ""  # A name can't begin with a dash.
+    score, _ = draw(f"title {letter * 200}\ndeck {start}{letter * 200} C4~100")
     check_lettering(score)
 
 # Rivers from quiet to crowded, around the end of the first panel.
