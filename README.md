@@ -36,11 +36,13 @@ at least one sleeper. A name can't begin with `-`, here or in a `board` line, bu
   eight. Neighbors whose ropes differ fall out of step, and bump more.
 - A voice is `bell`, which is the usual one, `gong` or `marimba`.
 
-`title` and `engine` are optional. The engine drones on the deck line's lowest note unless you give
-it a pitch.
+`title` and `engine` are optional. Unless you give the engine a pitch, it drones on the deck line's
+lowest note, moved into the octave that starts at A1. So `deck C4~100` drones on C2.
 
 Each of the river's lines has a time in minutes and seconds, under six hours, then a cause, and one
 to five arrows. More arrows push harder. `>` goes from the bow to the stern, and `<` the other way.
+These lines come after the deck line, in any order. The deck moves in beats of an eighth of a second,
+so each time goes to the nearest beat, and every bump falls on one.
 
 | Cause | What it does |
 |-|-|
