@@ -362,3 +362,128 @@ test "an end that comes too soon loses nothing, and the command says when the pi
     expect run_command("voyage --svg a.svg") == CommandResult { stderr }
   })
 }
+
+test "an end waits until the fade is clear of the last bump, even on an empty deck" with scenarios {
+  text = """
+    deck Ana C4~100 | Bia E4~100
+    0:00 log >>
+    0:00.375 leave 1
+    0:00.375 leave 2
+    end 0:02
+    """
+  list = """
+    0:00.250  Ana C4 | Bia E4
+    0:00.375  Ana C4 leaves
+    0:00.375  Bia E4 leaves
+    0:04.375  the end
+    """
+  with_tool(() => {
+    write_file("voyage", text)
+    expect run_command("voyage") == CommandResult {
+      stdout: "{list}\n",
+      stderr: "hammock: the deck needs longer to settle, so the piece ends at 0:04.375\n",
+    }
+  })
+}
+
+test "a voyage with a byte-order mark, CR LF and tabs is listed like any other" with scenarios {
+  lines: List<Text> = [
+    "\u{feff}title From Another Desk",
+    "engine Bb1",
+    "deck Dona Iara Bb2~220 gong | Bento F3~160 | C#5~110 marimba // From the bow.",
+    "",
+    "0:02\tbarge\t<<",
+  ]
+  list = """
+    0:15.625  Dona Iara Bb2 | Bento F3
+    0:19.750  Bento F3 | C#5
+    0:20.125  Dona Iara Bb2 | Bento F3
+    0:20.625  Bento F3 | C#5
+    0:24.500  Bento F3 | C#5
+    0:24.750  Dona Iara Bb2 | Bento F3
+    0:25.500  Bento F3 | C#5
+    0:29.500  Dona Iara Bb2 | Bento F3
+    0:29.500  Bento F3 | C#5
+    0:29.625  Dona Iara Bb2 | Bento F3
+    0:33.125  Bento F3 | C#5
+    0:33.875  Dona Iara Bb2 | Bento F3
+    0:37.500  Dona Iara Bb2 | Bento F3
+    0:40.125  Bento F3 | C#5
+    0:40.625  Dona Iara Bb2 | Bento F3
+    0:41.375  Bento F3 | C#5
+    0:44.000  Dona Iara Bb2 | Bento F3
+    0:44.250  Bento F3 | C#5
+    0:47.000  Bento F3 | C#5
+    0:47.625  Dona Iara Bb2 | Bento F3
+    0:49.625  Bento F3 | C#5
+    0:50.500  Dona Iara Bb2 | Bento F3
+    0:51.750  Bento F3 | C#5
+    0:53.750  Dona Iara Bb2 | Bento F3
+    0:54.375  Bento F3 | C#5
+    0:57.500  Bento F3 | C#5
+    1:00.750  Bento F3 | C#5
+    1:04.125  Bento F3 | C#5
+    1:05.125  Dona Iara Bb2 | Bento F3
+    1:09.250  Dona Iara Bb2 | Bento F3
+    """
+  expect_list(lines.join("\r\n") + "\r\n", list)
+}
+
+test "two logs in one beat knock both ends, and that beat's bumps are listed from the bow"
+    with scenarios {
+  text = """
+    deck Ana C4~100 | Bia E4~100 | Caio G4~100 | Davi C5~100
+    0:01 log <<
+    0:01 log >>
+    """
+  list = """
+    0:01.250  Ana C4 | Bia E4
+    0:01.250  Caio G4 | Davi C5
+    0:01.500  Bia E4 | Caio G4
+    0:01.875  Caio G4 | Davi C5
+    0:02.125  Ana C4 | Bia E4
+    0:04.000  Bia E4 | Caio G4
+    0:04.375  Caio G4 | Davi C5
+    0:04.625  Ana C4 | Bia E4
+    0:05.000  Bia E4 | Caio G4
+    0:07.000  Caio G4 | Davi C5
+    0:07.625  Bia E4 | Caio G4
+    0:08.000  Ana C4 | Bia E4
+    0:11.000  Ana C4 | Bia E4
+    0:11.250  Bia E4 | Caio G4
+    0:11.875  Caio G4 | Davi C5
+    0:15.250  Caio G4 | Davi C5
+    """
+  expect_list(text, list)
+}
+
+test "an unreadable line is reported first, and then the earliest mistake about a place"
+    with scenarios {
+  (lines, message) = each(
+    ("0:10 leave 2\n0:20 storm >", "'storm' isn't roll, wake, barge or log"),
+    ("0:20 leave 2\n0:10 board 3 Bia E4~100", "there's no place 3, since they go from 1 to 2"),
+  )
+
+  with_tool(() => {
+    write_file("voyage", "deck Ana C4~100 | -\n{lines}\n")
+    expect run_command("voyage")
+      == CommandResult { exit_code: 1, stderr: "hammock: line 3: {message}\n" }
+  })
+}
+
+test "a score that can't be saved leaves the whole new sound, which no score replaces"
+    with scenarios {
+  with_tool(() => {
+    write_file("voyage", pair)
+    unsaved = run_command("voyage --wav a.wav --svg nowhere/a.svg")
+    expect unsaved.exit_code == 3 and unsaved.stdout == "" and unsaved.stderr.contains("nowhere")
+    saved = read_file_bytes("a.wav") else panic("the sound is saved first")
+    expect saved.starts_with("RIFF") and saved.le32(4) == u32(saved.size - 8)
+    expect run_command("voyage --svg a.wav") == CommandResult {
+      exit_code: 2,
+      stderr: "hammock: \"a.wav\": it isn't a score, so it's not replaced\n",
+    }
+
+    expect read_file_bytes("a.wav") == saved
+  })
+}
