@@ -3,20 +3,7 @@
 import math { tau }
 import vectors { Vec2, vec2 }
 import ./deck { beats_per_second }
-
-// These are multiplied and divided as complex numbers.
-pub type Point = Vec2<F64>
-
-fn times(a: Point, b: Point) -> Point { vec2(a.x * b.x - a.y * b.y, a.x * b.y + a.y * b.x) }
-
-fn over(a: Point, b: Point) -> Point { times(a, vec2(b.x, -b.y)).scale(1.0 / b.dot(b)) }
-
-pub fn on_circle(angle: F64) -> Point { vec2(angle.cos(), angle.sin()) }
-
-pub data Stereo { left: F64, right: F64 }
-
-// A wave at one moment. Its point circles the origin, and takes `seconds` to fall to about a third.
-pub data Sine { hertz: F64, seconds: F64, point: Point, share: Stereo }
+import ./sines { Point, Sine, on_circle, over, times }
 
 // A time to listen for, from the moment of a strike. A tapered one is a Hann window.
 pub data Span { seconds: F64, is_tapered: Bool }

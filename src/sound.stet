@@ -1,10 +1,11 @@
 // Mixes the bumps and the engine into a WAV file.
 import math { pi }
 import ./deck { Beat, Berth }
-import ./hearing { Stereo }
-import ./river
-import ./voices { Chime, Engine, sample_rate }
+import ./motor { Engine }
 import ./pitch
+import ./river
+import ./sines { Stereo }
+import ./voices { Chime, sample_rate }
 import ./voyage { Voyage }
 
 const samples_per_beat = sample_rate / deck.beats_per_second

@@ -1,7 +1,7 @@
 import random
 import ./listening { level_at }
+import ./motor { engine_level }
 import ./pitch { Key }
-import ./voices { engine_level }
 import ./voyage
 
 // A beat in which up to a dozen sleepers hang side by side.

@@ -1,9 +1,11 @@
 // What a sleeper sounds like: a set of sine waves that ring when they're struck, and die away.
 import math { tau }
-import vectors { vec2 }
+import vectors { Vec2, vec2 }
 import ./deck { beats_per_second }
-import ./hearing { Goal, Point, Sine, Stereo, on_circle }
+import ./hearing { Goal }
+import ./motor { Engine }
 import ./pitch { Key }
+import ./sines { Point, Sine, Stereo, on_circle, times }
 import ./voyage { Voice }
 
 pub const sample_rate = 48_000
@@ -42,16 +44,9 @@ fn partials(voice: Voice) -> List<Partial> {
   rows.map(((ratio, level, seconds)) => Partial { ratio, level, seconds })
 }
 
-// A point that circles the origin and spirals in. Its height is the sound.
-type Wave {
-  x: F64 = 0.0,
-  y: F64 = 0.0,
-  turn_x: F64,
-  turn_y: F64,
-  level: F64,
-  millihertz: Int,
-  seconds: F64,
-}
+// A sine wave that's played a sample at a time. Each sample multiplies its point by `turn`, so that
+// it spirals in.
+type Wave { point: Point = Vec2.zero(), turn: Point, level: F64, millihertz: Int, seconds: F64 }
 
 fn to_millihertz(hertz: F64) -> Int {
   (1000.0 * hertz).round().to_int() else panic("a frequency is finite")
@@ -61,7 +56,7 @@ fn Wave.new(hertz: F64, level: F64, seconds: F64) -> Wave {
   angle = tau * hertz / F64(sample_rate)
   shrink = (-1.0 / (seconds * F64(sample_rate))).exp()
   millihertz = to_millihertz(hertz)
-  Wave { turn_x: shrink * angle.cos(), turn_y: shrink * angle.sin(), level, millihertz, seconds }
+  Wave { turn: on_circle(angle).scale(shrink), level, millihertz, seconds }
 }
 
 fn Wave.sine(self, point: Point, share: Stereo) -> Sine {
@@ -70,10 +65,8 @@ fn Wave.sine(self, point: Point, share: Stereo) -> Sine {
 
 // Moves on by a sample, and returns it.
 fn Wave.advance(edit self) -> F64 {
-  x = @x * @turn_x - @y * @turn_y
-  @y = @x * @turn_y + @y * @turn_x
-  @x = x
-  @y
+  @point = times(@point, @turn)
+  @point.y
 }
 
 // The first wave is the note itself. Where a strike makes its height jump, which would click,
@@ -98,7 +91,7 @@ pub fn Chime.new(voice: Voice, key: Key, share: Stereo) -> Chime {
 // points at each frequency. The chimes' are also kept apart, as what was ringing and what the
 // beat's strikes have added.
 pub type Din {
-  by_millihertz: Map<Int, (F64, F64)> = Map(),
+  by_millihertz: Map<Int, Point> = Map(),
   ringing: List<Sine> = [],
   added: List<Sine> = [],
   engine: Engine,
@@ -108,18 +101,15 @@ pub type Din {
 pub fn Din.new(chimes: [Chime], engine: Engine, time: F64) -> Din {
   var din = Din { engine, time }
   for chime in chimes {
-    for wave in chime.waves {
-      din.ringing.push(wave.sine(vec2(wave.x, wave.y), chime.share))
-    }
+    for wave in chime.waves { din.ringing.push(wave.sine(wave.point, chime.share)) }
   }
 
-  for sine in din.ringing + engine.sines(time, engine_volume(time)) { din.sum(sine) }
+  for sine in din.ringing + engine.sines(time, motor.volume_at(time)) { din.sum(sine) }
   din
 }
 
 fn Din.sum(edit self, sine: Sine) {
-  edit point = @by_millihertz.get_or_insert(to_millihertz(sine.hertz), (0.0, 0.0))
-  point = (point.0 + sine.point.x, point.1 + sine.point.y)
+  @by_millihertz.get_or_insert(to_millihertz(sine.hertz), Vec2.zero()) += sine.point
 }
 
 // What a strike has to reach for its note to be stronger, over each span of listening.
@@ -127,7 +117,7 @@ fn Din.goals(self, strike: Sine) -> List<Goal> {
   ringing = near(@ringing, strike.hertz)
   added = near(@added, strike.hertz)
   hearing.spans_for(strike.hertz).map(span => {
-    drone = @engine.sines(@time, engine_volume(@time + span.seconds / 2.0))
+    drone = @engine.sines(@time, motor.volume_at(@time + span.seconds / 2.0))
     span.goal(strike, drone + copy ringing, added)
   })
 }
@@ -141,12 +131,12 @@ fn near(sines: [Sine], hertz: F64) -> List<Sine> {
 // apart, so each wave counts by its mean x over the next beat, as it drifts against this frequency.
 fn Din.slope(self, millihertz: Int) -> F64 {
   var slope = 0.0
-  for other, (x, y) in @by_millihertz {
+  for other, point in @by_millihertz {
     drift = tau * F64(other - millihertz) / F64(1000 * beats_per_second)
     slope += if other == millihertz {
-      x
+      point.x
     } else {
-      (x * drift.sin() + y * (drift.cos() - 1.0)) / drift
+      (point.x * drift.sin() + point.y * (drift.cos() - 1.0)) / drift
     }
   }
 
@@ -163,15 +153,14 @@ fn Din.direction(self, wave: Wave) -> Point {
 // A strike adds its energy to a wave, so it pushes less on one that's already going that way.
 fn Wave.usual_push(self, loudness: F64, direction: Point) -> F64 {
   added = loudness * @level
-  along = max(vec2(@x, @y).dot(direction), 0.0)
+  along = max(@point.dot(direction), 0.0)
   (along * along + added * added).sqrt() - along
 }
 
 fn Chime.push(edit self, index: Size, push: Point, edit din: Din) {
   edit wave = @waves[index]
-  wave.x += push.x
-  wave.y += push.y
-  @attack.y -= push.y
+  wave.point += push
+  @attack.point.y -= push.y
   sine = wave.sine(push, @share)
   din.sum(sine)
   din.added.push(sine)
@@ -207,16 +196,13 @@ fn Wave.enough_push(self, loudness: F64, direction: Point, goals: [Goal]) -> F64
   push
 }
 
-fn Wave.is_silent(self) -> Bool { @x == 0.0 and @y == 0.0 }
+fn Wave.is_silent(self) -> Bool { @point.x == 0.0 and @point.y == 0.0 }
 
 pub fn Chime.is_silent(self) -> Bool { @waves.all(wave => wave.is_silent()) }
 
 // This is far below what 16 bits can hold, and it keeps the waves away from slow, tiny floats.
 fn Wave.stop_if_faint(edit self) {
-  if @x.abs() + @y.abs() < 1e-6 {
-    @x = 0.0
-    @y = 0.0
-  }
+  if @point.x.abs() + @point.y.abs() < 1e-6 { @point = Vec2.zero() }
 }
 
 // Fills `samples` with what comes next.
@@ -233,48 +219,4 @@ pub fn Chime.ring(edit self, edit samples: [F64]) {
 
   for edit wave in @waves { wave.stop_if_faint() }
   @attack.stop_if_faint()
-}
-
-// One of the engine's sine waves. It slips by `drift` radians a second against its multiple of the
-// note, and its level rises and falls by the share `throb`.
-data Tone { ratio: F64, drift: F64, level: F64, throb: F64 }
-
-const engine_tones = [
-  Tone { ratio: 1.0, drift: 0.0, level: 0.9, throb: 1.0 / 9.0 },
-  Tone { ratio: 2.0, drift: 0.9, level: 0.75 * 0.55, throb: 1.0 / 3.0 },
-  Tone { ratio: 3.0, drift: 0.0, level: 0.75 * 0.35, throb: 1.0 / 3.0 },
-  Tone { ratio: 4.0, drift: -1.3, level: 0.75 * 0.2, throb: 1.0 / 3.0 },
-]
-
-pub const engine_level = 0.17
-const engine_start_seconds = 2.0
-
-// A low, reedy note that throbs four times a second. Its times are in seconds.
-pub data Engine { hertz: F64 }
-
-fn Engine.angle(self, tone: Tone, time: F64) -> F64 {
-  (tau * tone.ratio * @hertz + tone.drift) * time
-}
-
-fn engine_volume(time: F64) -> F64 { engine_level * min(time / engine_start_seconds, 1.0) }
-
-// Its tones at one moment, without their throb. They're in both ears, and as good as never die
-// away.
-fn Engine.sines(self, time: F64, volume: F64) -> List<Sine> {
-  engine_tones.map(tone => Sine {
-    hertz: tone.ratio * @hertz + tone.drift / tau,
-    seconds: 1e6,
-    point: on_circle(@angle(tone, time)).scale(volume * tone.level),
-    share: Stereo { left: 1.0, right: 1.0 },
-  })
-}
-
-pub fn Engine.drone(self, time: F64) -> F64 {
-  throb = (tau * 4.0 * time).sin()
-  var sum = 0.0
-  for tone in engine_tones {
-    sum += tone.level * (1.0 + tone.throb * throb) * @angle(tone, time).sin()
-  }
-
-  engine_volume(time) * sum
 }

@@ -53,13 +53,6 @@ test "striking a ringing chime never makes it quieter" (delay: u8) {
     > level_at(next_samples(edit once, 2400), 440.0)
 }
 
-test "the engine drones on its note" {
-  engine = Engine { hertz: 55.0 }
-  samples =
-    List.filled_by(sample_rate, at => engine.drone(2.0 + F64(at) / F64(sample_rate)) / engine_level)
-  expect level_at(samples, 55.0) > 0.8 and level_at(samples, 62.0) < 0.05
-}
-
 test "a note that's struck out of step with its own wave rises without a click" {
   var low = Chime(:gong, 40, on_the_left), high = Chime(:bell, 41, on_the_left)
   low.strike_alone(1.0)
