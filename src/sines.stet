@@ -15,3 +15,8 @@ pub data Stereo { left: F64, right: F64 }
 
 // A wave at one moment. It takes `seconds` to fall to about a third.
 pub data Sine { hertz: F64, seconds: F64, point: Point, share: Stereo }
+
+// Waves count as having one frequency if this is the same.
+pub fn to_millihertz(hertz: F64) -> Int {
+  (1000.0 * hertz).round().to_int() else panic("a frequency is finite")
+}

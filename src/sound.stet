@@ -5,6 +5,7 @@ import ./motor { Engine }
 import ./pitch
 import ./river
 import ./sines { Stereo }
+import ./strike { Din }
 import ./voices { Chime, sample_rate }
 import ./voyage { Voyage }
 
@@ -39,22 +40,22 @@ fn change_chimes(edit chimes: Map<Size, Chime>, trip: Voyage, at: Size, beat: Be
 }
 
 fn strike_all(edit chimes: Map<Size, Chime>, beat: Beat, engine: Engine, time: F64) {
-  claim Chime.strike_overtones.calls.size == 2 * beat.bumps.size
-  claim Chime.strike_note.calls.size == 2 * beat.bumps.size
+  claim Din.strike_overtones.calls.size == 2 * beat.bumps.size
+  claim Din.strike_note.calls.size == 2 * beat.bumps.size
 
   if beat.bumps.is_empty() { return }
 
   berths = beat.berths.value
-  var din = voices.Din(chimes.values(), engine, time)
+  var din = Din(chimes.values(), engine, time)
   for bump in beat.bumps {
-    chimes[berths[bump.left].sleeper].strike_overtones(loudness(bump.force), edit din)
-    chimes[berths[bump.left + 1].sleeper].strike_overtones(loudness(bump.force), edit din)
+    din.strike_overtones(edit chimes[berths[bump.left].sleeper], loudness(bump.force))
+    din.strike_overtones(edit chimes[berths[bump.left + 1].sleeper], loudness(bump.force))
   }
 
   // The notes come last, since an overtone that lands on one of them could weaken it.
   for bump in beat.bumps {
-    chimes[berths[bump.left].sleeper].strike_note(loudness(bump.force), edit din)
-    chimes[berths[bump.left + 1].sleeper].strike_note(loudness(bump.force), edit din)
+    din.strike_note(edit chimes[berths[bump.left].sleeper], loudness(bump.force))
+    din.strike_note(edit chimes[berths[bump.left + 1].sleeper], loudness(bump.force))
   }
 }
 
@@ -62,8 +63,8 @@ fn strike_all(edit chimes: Map<Size, Chime>, beat: Beat, engine: Engine, time: F
 fn mix<E>(trip: Voyage, beats: [Beat], hear: fn([Stereo]) fails E) {
   // However long the piece or thick the chord, there are two strikes for each bump.
   claim if succeeds {
-    Chime.strike_overtones.calls.size == 2 * beats.sum(beat => beat.bumps.size)
-      and Chime.strike_note.calls.size == 2 * beats.sum(beat => beat.bumps.size)
+    Din.strike_overtones.calls.size == 2 * beats.sum(beat => beat.bumps.size)
+      and Din.strike_note.calls.size == 2 * beats.sum(beat => beat.bumps.size)
   }
 
   engine = Engine { hertz: pitch.hertz(trip.engine) }

@@ -1,11 +1,8 @@
 // What a sleeper sounds like: a set of sine waves that ring when they're struck, and die away.
 import math { tau }
-import vectors { Vec2, vec2 }
-import ./deck { beats_per_second }
-import ./hearing { Goal }
-import ./motor { Engine }
+import vectors { Vec2 }
 import ./pitch { Key }
-import ./sines { Point, Sine, Stereo, on_circle, times }
+import ./sines { Point, Sine, Stereo, on_circle, times, to_millihertz }
 import ./voyage { Voice }
 
 pub const sample_rate = 48_000
@@ -45,12 +42,8 @@ fn partials(voice: Voice) -> List<Partial> {
 }
 
 // A sine wave that's played a sample at a time. Each sample multiplies its point by `turn`, so that
-// it spirals in.
-type Wave { point: Point = Vec2.zero(), turn: Point, level: F64, millihertz: Int, seconds: F64 }
-
-fn to_millihertz(hertz: F64) -> Int {
-  (1000.0 * hertz).round().to_int() else panic("a frequency is finite")
-}
+// it spirals in. `level` is how far a strike at full loudness pushes it from rest.
+pub data Wave { point: Point = Vec2.zero(), turn: Point, level: F64, millihertz: Int, seconds: F64 }
 
 fn Wave.new(hertz: F64, level: F64, seconds: F64) -> Wave {
   angle = tau * hertz / F64(sample_rate)
@@ -59,7 +52,7 @@ fn Wave.new(hertz: F64, level: F64, seconds: F64) -> Wave {
   Wave { turn: on_circle(angle).scale(shrink), level, millihertz, seconds }
 }
 
-fn Wave.sine(self, point: Point, share: Stereo) -> Sine {
+pub fn Wave.sine(self, point: Point, share: Stereo) -> Sine {
   Sine { hertz: F64(@millihertz) / 1000.0, seconds: @seconds, point, share }
 }
 
@@ -71,7 +64,7 @@ fn Wave.advance(edit self) -> F64 {
 
 // The first wave is the note itself. Where a strike makes its height jump, which would click,
 // `attack` takes that back and lets it in over a few milliseconds.
-pub type Chime { waves: List<Wave>, attack: Wave, pub readonly share: Stereo }
+pub type Chime { pub readonly waves: List<Wave>, attack: Wave, pub readonly share: Stereo }
 
 pub fn Chime.new(voice: Voice, key: Key, share: Stereo) -> Chime {
   hertz = pitch.hertz(key)
@@ -87,113 +80,14 @@ pub fn Chime.new(voice: Voice, key: Key, share: Stereo) -> Chime {
   Chime { waves, attack: Wave(hertz, 0.0, 0.003), share }
 }
 
-// Everything that's sounding at the start of a beat. `by_millihertz` is the sum of all the waves'
-// points at each frequency. The chimes' are also kept apart, as what was ringing and what the
-// beat's strikes have added.
-pub type Din {
-  by_millihertz: Map<Int, Point> = Map(),
-  ringing: List<Sine> = [],
-  added: List<Sine> = [],
-  engine: Engine,
-  time: F64,
-}
+// What's ringing now.
+pub fn Chime.sines(self) -> List<Sine> { @waves.map(wave => wave.sine(wave.point, @share)) }
 
-pub fn Din.new(chimes: [Chime], engine: Engine, time: F64) -> Din {
-  var din = Din { engine, time }
-  for chime in chimes {
-    for wave in chime.waves { din.ringing.push(wave.sine(wave.point, chime.share)) }
-  }
-
-  for sine in din.ringing + engine.sines(time, motor.volume_at(time)) { din.sum(sine) }
-  din
-}
-
-fn Din.sum(edit self, sine: Sine) {
-  @by_millihertz.get_or_insert(to_millihertz(sine.hertz), Vec2.zero()) += sine.point
-}
-
-// What a strike has to reach for its note to be stronger, over each span of listening.
-fn Din.goals(self, strike: Sine) -> List<Goal> {
-  ringing = near(@ringing, strike.hertz)
-  added = near(@added, strike.hertz)
-  hearing.spans_for(strike.hertz).map(span => {
-    drone = @engine.sines(@time, motor.volume_at(@time + span.seconds / 2.0))
-    span.goal(strike, drone + copy ringing, added)
-  })
-}
-
-// Farther off than this, a wave counts for a few hundredths at most, even within one beat.
-fn near(sines: [Sine], hertz: F64) -> List<Sine> {
-  sines.filter(sine => (sine.hertz - hertz).abs() < 100.0)
-}
-
-// How fast the sound is rising around a frequency. A beat is too short to tell close frequencies
-// apart, so each wave counts by its mean x over the next beat, as it drifts against this frequency.
-fn Din.slope(self, millihertz: Int) -> F64 {
-  var slope = 0.0
-  for other, point in @by_millihertz {
-    drift = tau * F64(other - millihertz) / F64(1000 * beats_per_second)
-    slope += if other == millihertz {
-      point.x
-    } else {
-      (point.x * drift.sin() + point.y * (drift.cos() - 1.0)) / drift
-    }
-  }
-
-  slope
-}
-
-// The way that the din is already going at a wave's frequency, which doesn't move the wave's
-// height. A push the other way could cancel something that's still sounding, whether in this chime,
-// another or the engine, and the bump would be lost.
-fn Din.direction(self, wave: Wave) -> Point {
-  vec2(if @slope(wave.millihertz) < 0.0 { -1.0 } else { 1.0 }, 0.0)
-}
-
-// A strike adds its energy to a wave, so it pushes less on one that's already going that way.
-fn Wave.usual_push(self, loudness: F64, direction: Point) -> F64 {
-  added = loudness * @level
-  along = max(@point.dot(direction), 0.0)
-  (along * along + added * added).sqrt() - along
-}
-
-fn Chime.push(edit self, index: Size, push: Point, edit din: Din) {
-  edit wave = @waves[index]
-  wave.point += push
+// Moves one wave's point, and returns what that adds to the sound.
+pub fn Chime.push(edit self, index: Size, push: Point) -> Sine {
+  @waves[index].point += push
   @attack.point.y -= push.y
-  sine = wave.sine(push, @share)
-  din.sum(sine)
-  din.added.push(sine)
-}
-
-// Strikes every wave but the note itself.
-pub fn Chime.strike_overtones(edit self, loudness: F64, edit din: Din) {
-  for i in 1..@waves.size {
-    direction = din.direction(@waves[i])
-    @push(i, direction.scale(@waves[i].usual_push(loudness, direction)), edit din)
-  }
-}
-
-const directions: List<Point> = List.filled_by(16, i => on_circle(tau * F64(i) / 16.0))
-
-// Makes the note stronger. The din's direction may be set by a louder note nearby, and go against
-// this one, so if the usual push isn't enough, it takes the gentlest that is.
-pub fn Chime.strike_note(edit self, loudness: F64, edit din: Din) {
-  note = @waves[0]
-  goals = din.goals(note.sine(vec2(loudness * note.level, 0.0), @share))
-  var direction = din.direction(note)
-  if note.enough_push(loudness, direction, goals) > note.usual_push(loudness, direction) {
-    direction = directions.min_by(other => note.enough_push(loudness, other, goals))
-      else panic("there are directions")
-  }
-
-  @push(0, direction.scale(note.enough_push(loudness, direction, goals)), edit din)
-}
-
-fn Wave.enough_push(self, loudness: F64, direction: Point, goals: [Goal]) -> F64 {
-  var push = @usual_push(loudness, direction)
-  for goal in goals { push = max(push, goal.push(direction)) }
-  push
+  @waves[index].sine(push, @share)
 }
 
 fn Wave.is_silent(self) -> Bool { @point.x == 0.0 and @point.y == 0.0 }

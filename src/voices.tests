@@ -1,12 +1,14 @@
 import ./listening { level_at }
+import ./motor { Engine }
 import ./pitch
+import ./strike { Din }
 
 const on_the_left = Stereo { left: 1.0, right: 0.0 }
 
 fn Chime.strike_alone(edit self, loudness: F64) {
   var din = Din([self], Engine { hertz: 55.0 }, 0.0)  // The engine hasn't started.
-  @strike_overtones(loudness, edit din)
-  @strike_note(loudness, edit din)
+  din.strike_overtones(edit self, loudness)
+  din.strike_note(edit self, loudness)
 }
 
 fn next_samples(edit chime: Chime, count: Size) -> List<F64> {
@@ -63,7 +65,7 @@ test "a note that's struck out of step with its own wave rises without a click" 
     _ = next_samples(edit high, 600)
     var struck = copy high, left_alone = copy high
     var din = Din([low, high], Engine { hertz: 55.0 }, 0.0)
-    struck.strike_note(1.0, edit din)
+    din.strike_note(edit struck, 1.0)
     if not struck.attack.is_silent() { steered += 1 }
     expect (next_samples(edit struck, 1)[0] - next_samples(edit left_alone, 1)[0]).abs() < 0.03
   }
