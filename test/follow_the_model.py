@@ -1,17 +1,14 @@
 #!/usr/bin/env python3
 # Lists random voyages with the built program, and compares each whole list with the plain model's.
-import os
-import pathlib
 import random
-import subprocess
 
 import model
+import program
 
 dice, misses = random.Random(1), 0
 voyages = [model.random_voyage(dice) for _ in range(300)]
 for voyage in voyages + [model.with_random_end(voyage, dice) for voyage in voyages[:100]]:
-    pathlib.Path("voyage.txt").write_text(voyage, "utf-8")
-    listed = subprocess.check_output([os.environ["PROGRAM"], "voyage.txt"], encoding="utf-8")
+    listed = program.run(voyage)
     assert listed.splitlines() == model.listing(voyage), voyage
 
     # Nobody is left waiting.

@@ -1,17 +1,12 @@
 #!/usr/bin/env python3
 # Plays each sample voyage with the built program, and compares its two files, knowing nothing of the
 # code: a note must start in the WAV at each moment that has a gold tile in the SVG, and at no other.
-import array
-import os
-import pathlib
-import subprocess
-import wave
 from operator import mul, sub
 
-from score import Score, seconds
+import program
+from score import seconds
 
-rate = 48_000
-window = rate // 1000
+window = program.RATE // 1000
 
 
 def corners(levels):
@@ -38,19 +33,11 @@ def starts_a_note(levels, ms):
 
 
 def check(voyage):
-    command = [os.environ["PROGRAM"], voyage]
-    subprocess.run(command + ["--wav", "a.wav", "--svg", "a.svg"], check=True)
-
-    score = Score("a.svg")
+    samples, score = program.play_and_draw(voyage)
     tiles = [score.moment(tile) for tile in score.all("gold")]
-    lines = subprocess.check_output(command, encoding="utf-8").splitlines()
-    listed = [seconds(line.split()[0]) for line in lines if "|" in line]
+    listed = [seconds(line.split()[0]) for line in program.listing(voyage) if "|" in line]
     assert tiles == listed and len(tiles) > 200, (len(tiles), len(listed))
-
-    with wave.open("a.wav") as sound:
-        assert sound.getframerate() == rate
-        samples = array.array("h", sound.readframes(sound.getnframes()))
-    assert len(samples) / 2 / rate == len(score.columns()) / 8, "the sound and the score differ in length"
+    assert len(samples) / 2 / program.RATE == len(score.columns()) / 8, "the sound and the score differ in length"
 
     moments = {round(1000 * time) for time in tiles}
     columns = {round(1000 * time) for time in score.columns() if time > 0}
@@ -60,5 +47,5 @@ def check(voyage):
         assert onsets == moments, ("unseen", onsets - moments, "unheard", moments - onsets)
 
 
-for name in ("night-boat.txt", "two-ports.txt"):
-    check(pathlib.Path(__file__).resolve().parent.parent / "voyages" / name)
+check(program.NIGHT_BOAT)
+check(program.TWO_PORTS)

@@ -1,19 +1,16 @@
 #!/usr/bin/env python3
 # Draws voyages with the built program, and checks what each score shows against its list of bumps.
 import colorsys
-import os
-import pathlib
 import random
 import re
-import subprocess
 
 import lettering
 import model
-from score import COLUMN, Score, outline, seconds
+import program
+from score import COLUMN, outline, seconds
 
-TOP = pathlib.Path(__file__).resolve().parent.parent
 VOYAGES = {
-    "sample": (TOP / "voyages" / "night-boat.txt").read_text("utf-8"),
+    "sample": program.NIGHT_BOAT,
     "calm": "deck C4~100",
     "wild": "deck C4~1000 | D4~10 | E4~300 | F4~990\n" + "0:00 roll >>>>>\n0:40 log <<<<<\n" * 3,
     "last column": "deck C4~100 | D4~100\n0:29.625 log >>",
@@ -160,7 +157,8 @@ def check_lettering(score):
 
 def check_changing_deck(score, voyage):
     """Checks a score with empty places, boardings or leavings against the plain model's beats."""
-    place_count, starters, beats = model.sail(voyage)
+    piece = model.sail(voyage)
+    place_count, starters, beats = piece.place_count, piece.starters, piece.beats
     assert score.starts == [at / 8 for at in range(0, len(beats), 240)]
     numbers, columns = score.all("place"), score.columns()
     assert [int(number.words) for number in numbers] == list(range(1, place_count + 1)) * len(score.panels)
@@ -231,17 +229,9 @@ def stormy_voyage(dice):
     return "\n".join(lines)
 
 
-def draw(voyage):
-    """Gives a voyage's score, and its list of bumps."""
-    pathlib.Path("voyage.txt").write_text(voyage, "utf-8")
-    command = [os.environ["PROGRAM"], "voyage.txt"]
-    subprocess.run(command + ["--svg", "score.svg"], check=True)
-    return Score("score.svg"), subprocess.check_output(command, encoding="utf-8").splitlines()
-
-
 for title, voyage in VOYAGES.items():
     print(title, flush=True)
-    score, listed = draw(voyage)
+    score, listed = program.draw(voyage), program.listing(voyage)
     assert listed or title == "calm"
     columns = score.columns()
     check_page(score, columns)
@@ -255,7 +245,7 @@ for title, voyage in VOYAGES.items():
 # No words are wider than a run of their widest letter. A / | or ~ means something in a voyage.
 for letter in sorted(set(lettering.WIDTHS) - set(" /|~")):
     start = "i" if letter == "-" else ""  # A name can't begin with a dash.
-    score, _ = draw(f"title {letter * 200}\ndeck {start}{letter * 200} C4~100")
+    score = program.draw(f"title {letter * 200}\ndeck {start}{letter * 200} C4~100")
     check_lettering(score)
 
 # Rivers from quiet to crowded, around the end of the first panel.
@@ -265,12 +255,12 @@ for count in range(1, 41):
     for _ in range(count):
         time = 25 + dice.randrange(80) / 8
         voyage += f"0:{time:.3f} {dice.choice(['log', 'roll', 'wake', 'barge'])} {'>' * dice.randint(1, 5)}\n"
-    score, listed = draw(voyage)
+    score, listed = program.draw(voyage), program.listing(voyage)
     check_lettering(score)
     check_words(score, score.columns(), voyage, listed)
 
 CHANGING_DECKS = [
-    (TOP / "voyages" / "two-ports.txt").read_text("utf-8"),
+    program.TWO_PORTS,
     "deck - | C4~400 | - | D4~100 | -\n0:01 log >>>>>",
     "deck C4~100\n0:00 leave 1\n0:40 log >",
     f"deck - | C4~100\n0:29.875 board 1 {'W' * 200} C4~100\n0:30 leave 2",
@@ -282,7 +272,7 @@ CHANGING_DECKS = [
 voyages = CHANGING_DECKS + [model.random_voyage(dice) for _ in range(25)]
 for voyage in voyages + [model.with_random_end(voyage, dice) for voyage in voyages[1:11]]:
     print(voyage.splitlines()[0], flush=True)
-    score, _ = draw(voyage)
+    score = program.draw(voyage)
     assert all(score.page.holds(shape) for shape in score.shapes)
     check_changing_deck(score, voyage)
     check_nothing_covers_gold(score)
@@ -293,13 +283,13 @@ HARD_SWINGS = [
     "0:04 roll >>>>>\n0:07 roll <<<<\n0:07 wake <<<<<\n0:10 roll >>>",
     "deck C4~250 | D4~140 | E4~140 | G4~160 | A4~250\n0:03 wake <<<<<\n0:12 log <<<<<",
 ]
-for voyage in HARD_SWINGS + [VOYAGES["sample"], CHANGING_DECKS[0]] + [stormy_voyage(dice) for _ in range(40)]:
+for voyage in HARD_SWINGS + [program.NIGHT_BOAT, program.TWO_PORTS] + [stormy_voyage(dice) for _ in range(40)]:
     print(voyage, flush=True)
-    score, beats = draw(voyage)[0], model.sail(voyage)[2]
+    score, beats = program.draw(voyage), model.sail(voyage).beats
     check_gold_touches_its_ribbons(score, beats)
     check_ribbons_are_unbroken_and_in_order(score, beats)
 
 # Both samples fit beside the scroll bar of a window that's 1920 pixels wide, however long they are.
-for voyage in [VOYAGES["sample"], VOYAGES["sample"] + "end 20:00", CHANGING_DECKS[0]]:
-    score, _ = draw(voyage)
+for voyage in [program.NIGHT_BOAT, program.NIGHT_BOAT + "end 20:00", program.TWO_PORTS]:
+    score = program.draw(voyage)
     assert score.width_on_screen <= 1900, score.width_on_screen

@@ -25,6 +25,13 @@ class Beat:
     bumps: list  # Each is two sleepers.
 
 
+@dataclasses.dataclass
+class Piece:
+    place_count: int
+    starters: list  # The deck line's sleepers.
+    beats: list
+
+
 def read_sleeper(entry, place):
     label, rest = entry.split("~")
     return Sleeper(label.strip(), int(rest.split()[0]), place)
@@ -109,7 +116,7 @@ def close(beats, aboard, end):
 
 
 def sail(voyage):
-    """Gives the number of places, the deck line's sleepers and every beat."""
+    """Gives the whole piece."""
     [deck] = [line[5:].split("|") for line in voyage.splitlines() if line.startswith("deck ")]
     slots = [None if entry.strip() == "-" else read_sleeper(entry, place) for place, entry in enumerate(deck)]
     lines = [line.split(None, 2) for line in voyage.splitlines() if line[:1].isdigit()]
@@ -133,7 +140,7 @@ def sail(voyage):
         is_still = not any(one.offset or one.speed for one in aboard)
         if is_calm and is_still and not moves and all(beat < at for beat, _, _ in lines):
             assert not waiting
-            return len(slots), starters, close(beats, aboard, written_end(voyage))
+            return Piece(len(slots), starters, close(beats, aboard, written_end(voyage)))
         if any(amounts):
             quiet = 0
         for one in aboard:
@@ -144,7 +151,7 @@ def sail(voyage):
 
 
 def listing(voyage):
-    lines, beats = [], sail(voyage)[2]
+    lines, beats = [], sail(voyage).beats
     for at, beat in enumerate(beats):
         lines += [f"{clock(at)}  {sleeper.label} {words}" for sleeper, words in beat.moves]
         lines += [f"{clock(at)}  {left.label} | {right.label}" for left, right in beat.bumps]
@@ -178,7 +185,7 @@ def random_voyage(dice):
 
 def with_random_end(voyage, dice):
     """Adds an end on any line. It's early, late, or close to when the deck has settled."""
-    settled = len(sail(voyage)[2]) - 32
+    settled = len(sail(voyage).beats) - 32
     end = dice.choice([dice.randrange(settled), max(settled + dice.randint(-2, 33), 0), settled + dice.randrange(500)])
     lines = voyage.splitlines()
     lines.insert(dice.randint(0, len(lines)), f"end {clock(end)}")

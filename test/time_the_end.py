@@ -1,33 +1,21 @@
 #!/usr/bin/env python3
 # Plays voyages that have an end line with the built program, and measures the sound, score and list.
-import array
 import math
-import os
-import pathlib
-import subprocess
-import wave
 
-from score import Score, seconds
+import program
+from program import NIGHT_BOAT, RATE
+from score import seconds
 
-RATE = 48_000
-NIGHT_BOAT = (pathlib.Path(__file__).resolve().parent.parent / "voyages" / "night-boat.txt").read_text("utf-8")
 PAIR = "deck Ana C4~100 | Bia E4~100\n0:00 log >>\n"
 
 
 def check(voyage, length, panel_count, last_ribbon_count):
     """Checks that all three outputs have this length, and gives the sound's samples."""
-    pathlib.Path("voyage.txt").write_text(voyage, "utf-8")
-    command = [os.environ["PROGRAM"], "voyage.txt"]
-    subprocess.run(command + ["--wav", "a.wav", "--svg", "a.svg"], check=True)
-    *lines, last = subprocess.check_output(command, encoding="utf-8").splitlines()
+    samples, score = program.play_and_draw(voyage)
+    *lines, last = program.listing(voyage)
     assert last == f"{length}  the end", last
+    assert len(samples) / 2 == RATE * seconds(length)
 
-    with wave.open("a.wav") as sound:
-        samples = array.array("h", sound.readframes(sound.getnframes()))
-        assert sound.getnframes() == len(samples) / 2 == RATE * seconds(length)
-    assert os.path.getsize("a.wav") == 44 + 2 * len(samples)
-
-    score = Score("a.svg")
     columns = score.columns()
     assert list(columns) == [beat / 8 for beat in range(int(8 * seconds(length)))]
     assert len(columns.get(seconds(length) - 1 / 8, [])) == last_ribbon_count
