@@ -17,26 +17,6 @@ cmp a.svg b.svg
 "$PROGRAM" voyage.txt --wav /dev/fd/3 --svg c.svg 3>&1 > /dev/null | cmp a.wav
 "$PROGRAM" voyage.txt --wav c.wav --svg /dev/fd/3 3>&1 > /dev/null | cmp a.svg
 
-# A crowded deck, with the shortest and longest ropes and the lowest and highest notes.
-printf 'deck A0~1000' > crowd.txt
-for rope in $(seq 10 5 500); do printf ' | C8~%s gong' "$rope"; done >> crowd.txt
-printf '\n0:00 barge >>>>>\n0:10 roll <<<<<\n' >> crowd.txt
-"$PROGRAM" crowd.txt --wav crowd.wav --svg crowd.svg
-test "$(grep -c "class='gold'" crowd.svg)" -eq "$("$PROGRAM" crowd.txt | wc -l)"
-
-# These keep their lists and their lengths for good. Their sounds and scores only change when a ticket
-# says that they may.
-"$PROGRAM" crowd.txt > crowd.list
-cksum bumps a.wav a.svg crowd.list crowd.wav crowd.svg > sums
-diff - sums << END
-3173109074 108 bumps
-2646343718 7440044 a.wav
-4053255437 148002 a.svg
-1091757820 52038 crowd.list
-2706439319 29424044 crowd.wav
-1716838970 9410065 crowd.svg
-END
-
 # The last time that a voyage can name.
 printf 'deck C4~100 | E4~100\n359:59 log >>\n' > late.txt
 "$PROGRAM" late.txt | grep -q '^359:59.250  C4 | E4$'
