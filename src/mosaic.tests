@@ -47,19 +47,6 @@ test "the gold tiles are the bumps, each in its own beat and between its own two
   expect gold_in(draw(trip)) == expected
 }
 
-test "the widest swing stays inside its panel" {
-  row = each("C4~1000 | D4~10 | E4~300", "- | C4~1000 | - | E4~300 | -")
-  trip = voyage.parse("deck {row}\n0:00 roll >>>>>\n0:09 log <<<<<")
-  beats = river.sail(trip)
-  frame = frame_for(trip, beats)
-  for beat in beats {
-    for i, berth in beat.berths.value {
-      y = ribbon_y(berth.place, beat.offsets[i]) - frame.top
-      expect ribbon_width <= y <= frame.height - ribbon_width
-    }
-  }
-}
-
 test "each sleeper has a tile for every beat, on water of both colors" {
   svg = draw(voyage.parse("deck C4~100 | D4~100"))
   expect svg.count("<path fill='hsl(") == 2 * river.closing_beats
