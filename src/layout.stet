@@ -98,7 +98,7 @@ pub fn gold_ys(beat: Beat) -> List<Int> {
 }
 
 pub const column_width = 12
-pub const beats_per_panel = 30 * beats_per_second
+const beats_per_panel = 30 * beats_per_second
 pub const panel_width = beats_per_panel * column_width
 
 const left_margin = 70
@@ -109,6 +109,7 @@ const clock_height = 66  // Between the river's marks below one panel, and the n
 // The widest of the river's marks is "barge >>>>>", with its tick.
 const mark_width = 220
 pub const mark_height = 32
+pub const tick_margin = 10       // Between a tick and its words, and again after the words.
 const right_margin = mark_width  // A mark at the very end of a panel is written here.
 
 pub const text_size = 28
@@ -138,6 +139,9 @@ pub data Frame {
   move_lines: Size,
   moves_end: Int,
 }
+
+// Where a place's ribbon rests, from a panel's upper edge.
+pub fn Frame.row_y(self, place: Size) -> Int { ribbon_y(place, 0) - @top }
 
 // Whether each ribbon is inside the panel, with water to spare. So are the gold tiles between them.
 spec fn Frame.holds(self, beat: Beat) -> Bool {
@@ -190,7 +194,7 @@ pub fn mark_moves(trip: Voyage, beats: [Beat]) -> List<MoveMark> {
       label = trip.sleepers[move.berth.sleeper].label
       words = "{label} {move.outcome.words} · place {move.berth.place + 1}"
       x = column * column_width
-      end = x + 20 + room_for(words, text_size)
+      end = x + 2 * tick_margin + room_for(words, text_size)
       line = free_until.find_last_where(limit => limit < end).map(taken => taken + 1) else 0
       if line == free_until.size { free_until.push(x) } else { free_until[line] = x }
       marks.push(MoveMark { x, end, line, words })
@@ -233,6 +237,23 @@ pub fn frame_for(trip: Voyage, beats: [Beat]) -> Frame {
 }
 
 pub fn panel_count(beat_count: Size) -> Size { beat_count.ceil_div(beats_per_panel) }
+
+// The beats that one panel shows, starting with the piece's beat `first`. Its seams run from the
+// first column's left edge to the last one's right.
+pub data Panel { first: Size, beats: [Beat], seams: List<Seam> }
+
+pub fn Panel.new(piece: [Beat], index: Size) -> Panel {
+  first = index * beats_per_panel
+  beats = piece[first..min(first + beats_per_panel, piece.size)]
+  seams = List.filled_by(
+    beats.size + 1,
+    i => Seam(piece[max(first + i - 1, 0)], piece[min(first + i, piece.size - 1)]),
+  )
+
+  Panel { first, beats, seams }
+}
+
+pub fn Panel.shows(self, at: Size) -> Bool { @first <= at < @first + @beats.size }
 
 // A panel's upper edge on the page.
 pub fn panel_y(frame: Frame, panel: Size) -> Int {

@@ -3,10 +3,7 @@
 import markup
 import random
 import ./deck { Beat, Berth, beats_per_second }
-import ./layout {
-  Frame, Seam, beats_per_panel, column_width, panel_width, ribbon_width, ribbon_y, room_for,
-  text_size, title_size,
-}
+import ./layout { Frame, Panel, column_width, panel_width, ribbon_width, text_size, title_size }
 import ./river
 import ./voyage { Voyage }
 import ./water
@@ -98,23 +95,15 @@ fn opening(trip: Voyage, beats: [Beat], frame: Frame) -> Text {
 
 fn clock(beat: Size) -> Text { voyage.format_time(beat).cut('.').0 }
 
-// The seams of a panel's columns, from the first one's left edge to the last one's right.
-fn seams(beats: [Beat], first: Size, end: Size) -> List<Seam> {
-  List.filled_by(
-    end - first + 1,
-    i => Seam(beats[max(first + i - 1, 0)], beats[min(first + i, beats.size - 1)]),
-  )
-}
-
 // A tile runs from seam to seam, and bends halfway to pass through where its hammock hangs. That's
 // where a gold tile is laid, so a straight tile could miss its gold.
-fn ribbon(beats: [Beat], first: Size, seams: [Seam], berth: Berth, color: Size) -> Text {
-  var rng = random.new(u64(first + berth.place)), svg = "<g class='ribbon'>"
+fn ribbon(panel: Panel, berth: Berth, color: Size) -> Text {
+  var rng = random.new(u64(panel.first + berth.place)), svg = "<g class='ribbon'>"
   half = column_width / 2
-  for column in 0..seams.size - 1 {
-    middle = F64(layout.find_ribbon(beats[first + column], berth) else continue)
-    start = seams[column].y(berth)
-    (rise_in, rise_out) = (middle - start, seams[column + 1].y(berth) - middle)
+  for column, beat in panel.beats {
+    middle = F64(layout.find_ribbon(beat, berth) else continue)
+    start = panel.seams[column].y(berth)
+    (rise_in, rise_out) = (middle - start, panel.seams[column + 1].y(berth) - middle)
     top =
       "M{column * column_width} {start - F64(tile_height) / 2.0}l{half} {rise_in}l{half} {rise_out}"
     outline = "{top}v{tile_height}l-{half} {-rise_out}l-{half} {-rise_in}z"
@@ -125,15 +114,15 @@ fn ribbon(beats: [Beat], first: Size, seams: [Seam], berth: Berth, color: Size) 
 }
 
 // A gold tile fills its beat's column, so its left edge is the moment when the bump sounds.
-fn gold(trip: Voyage, beats: [Beat], first: Size, end: Size) -> Text {
-  proved require every beat in beats { deck.is_honest(beat) }
+fn gold(trip: Voyage, panel: Panel) -> Text {
+  proved require every beat in panel.beats { deck.is_honest(beat) }
 
   var glows = "", tiles = ""
-  for at in first..end {
-    x = (at - first) * column_width
-    for i, y in layout.gold_ys(beats[at]) {
+  for column, beat in panel.beats {
+    x = column * column_width
+    for i, y in layout.gold_ys(beat) {
       glows.add("<circle cx='{x + column_width / 2}' cy='{y}' r='26' fill='url(#glow)'/>")
-      tip: Html = "<title>{river.describe(trip, at, beats[at], beats[at].bumps[i])}</title>"
+      tip: Html = "<title>{river.describe(trip, panel.first + column, beat, beat.bumps[i])}</title>"
       tiles.add("<rect class='gold' x='{x}' y='{y - ribbon_width / 2}' ")
       tiles.add("width='{column_width}' height='{ribbon_width}'>{tip.xml()}</rect>\n")
     }
@@ -142,54 +131,99 @@ fn gold(trip: Voyage, beats: [Beat], first: Size, end: Size) -> Text {
   "{glows}\n{tiles}"
 }
 
-fn mark_below(frame: Frame, class: Str, x: Int, line: Int, words: Str) -> Text {
-  drop = 36 + layout.mark_height * line
-  tick = "<path d='M{x} {frame.height + 4}v{drop}' stroke='#c4b393' stroke-width='2'/>"
-  tick + text(class, x + 10, frame.height + drop, words)
+// To the left of a panel, each row has a name, perhaps its place's number, and a square of its
+// ribbon's color. Each x is from the panel's left edge.
+const swatch_size = 16
+const swatch_x = -28
+const lettering_end = -38
+const baseline_drop = 9  // From the middle of a row to its lettering's baseline.
+
+// Whoever hangs in each place as the panel starts, and their color.
+fn names(trip: Voyage, frame: Frame, colors: Colors, panel: Panel) -> Text {
+  names_end = lettering_end - layout.numbers_width(trip)
+  var svg = ""
+  for berth in panel.beats[0].berths.value {
+    y = frame.row_y(berth.place)
+    svg.add(text("name", names_end, y + baseline_drop, trip.sleepers[berth.sleeper].label))
+    square = "M{swatch_x} {y - swatch_size / 2}h{swatch_size}v{swatch_size}h-{swatch_size}z"
+    svg.add("<path d='{square}' fill='{ribbon_color(colors[berth.sleeper], 0)}'/>")
+  }
+
+  svg
 }
 
-// The names and places to the left of a panel, the clock above it, and the marks below it.
-fn captions(
-  trip: Voyage,
-  beats: [Beat],
-  frame: Frame,
-  colors: Colors,
-  first: Size,
-  end: Size,
-) -> Text {
-  names_end = -38 - layout.numbers_width(trip)
+fn place_numbers(place_count: Size, frame: Frame) -> Text {
   var svg = ""
-  for berth in beats[first].berths.value {
-    y = ribbon_y(berth.place, 0) - frame.top
-    svg.add(text("name", names_end, y + 9, trip.sleepers[berth.sleeper].label))
-    svg.add("<path d='M-28 {y - 8}h16v16h-16z' fill='{ribbon_color(colors[berth.sleeper], 0)}'/>")
+  for place in 0..place_count {
+    number = "{place + 1}"
+    x = lettering_end - layout.room_for(number, text_size)
+    svg.add(text("place", x, frame.row_y(place) + baseline_drop, number))
   }
 
-  if not trip.has_fixed_deck() {
-    for place in 0..trip.place_count {
-      number = "{place + 1}"
-      y = ribbon_y(place, 0) - frame.top
-      svg.add(text("place", -38 - room_for(number, text_size), y + 9, number))
-    }
+  svg
+}
+
+// A tick stands this far off from its panel.
+const tick_clearance = 4
+
+// An upright line, which goes up from `y` if its length is negative.
+fn tick(x: Int, y: Int, length: Int) -> Text {
+  "<path d='M{x} {y}v{length}' stroke='#c4b393' stroke-width='2'/>"
+}
+
+// The clock is above a panel. Its y is from the panel's upper edge.
+const beats_per_clock_tick = 5 * beats_per_second
+const clock_tick_length = 30
+const clock_baseline = -13
+
+fn clock_marks(panel: Panel) -> Text {
+  var svg = ""
+  for column in 0..panel.beats.size by beats_per_clock_tick {
+    x = column * column_width
+    svg.add(tick(x, -tick_clearance, -clock_tick_length))
+    svg.add(text("clock", x + layout.tick_margin, clock_baseline, clock(panel.first + column)))
   }
 
-  for at in first..end by 5 * beats_per_second {
-    x = (at - first) * column_width
-    svg.add("<path d='M{x} -4v-30' stroke='#c4b393' stroke-width='2'/>")
-    svg.add(text("clock", x + 10, -13, clock(at)))
-  }
+  svg
+}
 
-  rockings = trip.rockings.filter(rocking => first <= rocking.beat < end)
+// From a panel's lower edge to the baseline of its first line of marks.
+const first_mark_drop = 36
+
+fn mark_below(frame: Frame, class: Str, x: Int, line: Int, words: Str) -> Text {
+  drop = first_mark_drop + layout.mark_height * line
+  tick(x, frame.height + tick_clearance, drop)
+    + text(class, x + layout.tick_margin, frame.height + drop, words)
+}
+
+fn river_marks(trip: Voyage, frame: Frame, panel: Panel) -> Text {
+  rockings = trip.rockings.filter(rocking => panel.shows(rocking.beat))
+  var svg = ""
   for i, rocking in rockings.sorted_by(rocking => rocking.beat) {
-    x = (rocking.beat - first) * column_width
+    x = (rocking.beat - panel.first) * column_width
     arrows = voyage.arrows_for(rocking.heading, rocking.strength)
     svg.add(mark_below(frame, "river", x, i % frame.river_lines, "{rocking.cause.name} {arrows}"))
   }
 
-  for mark in layout.mark_moves(trip, beats[first..end]).sorted_by(mark => mark.x) {
+  svg
+}
+
+fn move_marks(trip: Voyage, frame: Frame, panel: Panel) -> Text {
+  var svg = ""
+  for mark in layout.mark_moves(trip, panel.beats).sorted_by(mark => mark.x) {
     svg.add(mark_below(frame, "move", mark.x, frame.river_lines + mark.line, mark.words))
   }
 
+  svg
+}
+
+// All that's written around a panel.
+fn captions(trip: Voyage, frame: Frame, colors: Colors, panel: Panel) -> Text {
+  var svg = names(trip, frame, colors, panel)
+  if not trip.has_fixed_deck() { svg.add(place_numbers(trip.place_count, frame)) }
+  svg.add(clock_marks(panel))
+  svg.add(river_marks(trip, frame, panel))
+  svg.add(move_marks(trip, frame, panel))
   svg
 }
 
@@ -199,19 +233,17 @@ pub fn write_svg<E>(trip: Voyage, beats: [Beat], add: fn([u8]) fails E) {
   frame = layout.frame_for(trip, beats)
   colors = choose_colors(trip, beats)
   add(opening(trip, beats, frame))
-  for panel in 0..layout.panel_count(beats.size) {
-    first = panel * beats_per_panel
-    end = min(first + beats_per_panel, beats.size)
-    add("<g class='panel' transform='translate({frame.left} {layout.panel_y(frame, panel)})'>\n")
-    add(captions(trip, beats, frame, colors, first, end))
+  for index in 0..layout.panel_count(beats.size) {
+    panel = Panel(beats, index)
+    add("<g class='panel' transform='translate({frame.left} {layout.panel_y(frame, index)})'>\n")
+    add(captions(trip, frame, colors, panel))
     add("<svg width='{panel_width}' height='{frame.height}'><use href='#water'/></svg>\n")
     add("<g transform='translate(0 {-frame.top})'>\n")
-    panel_seams = seams(beats, first, end)
-    for berth in beats[first].berths.value + newcomers(beats[first + 1..end]) {
-      add(ribbon(beats, first, panel_seams, berth, colors[berth.sleeper]))
+    for berth in panel.beats[0].berths.value + newcomers(panel.beats[1..]) {
+      add(ribbon(panel, berth, colors[berth.sleeper]))
     }
 
-    add(gold(trip, beats, first, end))
+    add(gold(trip, panel))
     add("</g></g>\n")
   }
 

@@ -39,7 +39,7 @@ test "the gold tiles are the bumps, each in its own beat and between its own two
   for at, beat in river.sail(trip) {
     for left in 0..3 {
       if beat.offsets[left] - beat.offsets[left + 1] == deck.gap {
-        expected.push((at, ribbon_y(left, beat.offsets[left])))
+        expected.push((at, layout.ribbon_y(left, beat.offsets[left])))
       }
     }
   }
