@@ -9,6 +9,10 @@ pub const beats_per_second = 8
 // The room between two neighbors who hang still. Offsets and speeds are measured against this.
 pub const gap = 100_000
 
+// How wide a hammock is beside that gap. The score draws each part as a pixel.
+pub const hammock_parts = 22
+pub const gap_parts = 36
+
 // In centimeters. The shortest still takes ten beats to swing there and back, so tiles can draw it.
 pub const shortest_rope = 10
 pub const longest_rope = 1000
@@ -81,8 +85,8 @@ pub data Berth { sleeper: Size, place: Size, rope: Rope }
 pub fn room_between(left_place: Size, right_place: Size) -> Int {
   if right_place == left_place + 1 { return gap }  // This spares most pairs a division.
 
-  // An empty place adds a gap and a hammock's width, which the score draws as 22 to a gap's 36.
-  gap + (right_place - left_place - 1) * gap * (36 + 22) / 36
+  // An empty place adds a gap and a hammock's width.
+  gap + (right_place - left_place - 1) * gap * (gap_parts + hammock_parts) / gap_parts
 }
 
 // The room between the neighbors at `left` and `left + 1`.

@@ -4,10 +4,10 @@ import ./deck { Beat, Berth, beats_per_second, gap, is_honest }
 import ./voyage { Voyage }
 
 // A ribbon's width with its borders, which is also a gold tile's height.
-pub const ribbon_width = 22
+pub const ribbon_width = deck.hammock_parts
 
 // The water between two ribbons at rest. It stands for the deck's `gap`.
-const room = 36
+const room = deck.gap_parts
 
 // The middle of a ribbon, measured down from where the first one rests.
 pub fn ribbon_y(place: Int, offset: Int) -> Int {
