@@ -59,9 +59,17 @@ Mistake is Shown {
 
 fn mistake(message: Str) -> Mistake { Mistake { line_number: none, message } }
 
-// A `board` line with its newcomer, or a `leave` line with none. Its place counts from 1, and
-// hasn't been checked.
-data Booking { line_number: Int, beat: Size, place_number: Int, newcomer: Sleeper? }
+// A sleeper as they're written, before they have a place.
+data Passenger { label: Text, key: Key, rope: Rope, voice: Voice }
+
+fn Passenger.hung_at(self, place: Size, boards_at: Size? = none) -> Sleeper {
+  Sleeper { label: @label, key: @key, rope: @rope, voice: @voice, place, boards_at }
+}
+
+type Request = board(Passenger) | leave
+
+// A `board` or a `leave` line. Its place counts from 1, and hasn't been checked.
+data Booking { line_number: Int, beat: Size, place_number: Int, request: Request }
 
 // The lines that have been read so far.
 type Draft {
@@ -77,7 +85,7 @@ type Draft {
 pub fn parse(text: Str) -> Voyage {
   var draft = Draft {}
   for index, line in text.trim_prefix("\u{feff}").lines() {
-    draft.read(line.trim(), index + 1) catch e {
+    draft.read(content_of(line.trim()), index + 1) catch e {
       fail Mistake { line_number: index + 1, message: e.message }
     }
   }
@@ -100,23 +108,26 @@ fn passenger_list(
   for i, sleeper in sleepers { holders[sleeper.place] = i }
 
   // Within a beat, leavings come first, and then the order of the lines.
-  for booking in bookings.sorted_by(booking => (booking.beat, booking.newcomer is not none)) {
+  for booking in bookings.sorted_by(booking => (booking.beat, booking.request is :board(_))) {
     number = booking.place_number
     if not (1 <= number <= place_count) {
       fail booking.refuse("there's no place {number}, since they go from 1 to {place_count}")
     }
 
     place = number - 1
-    if booking.newcomer is some(newcomer) {
-      if holders[place] is some(i) {
-        fail booking.refuse("place {number} is taken by {sleepers[i].label} at that time")
-      }
+    match booking.request {
+      :board(newcomer) => {
+        if holders[place] is some(i) {
+          fail booking.refuse("place {number} is taken by {sleepers[i].label} at that time")
+        }
 
-      holders[place] = sleepers.size
-      sleepers.push(Sleeper { ..newcomer, place, boards_at: booking.beat })
-    } else {
-      i = holders[place].take() else fail booking.refuse("place {number} is empty at that time")
-      sleepers[i].leaves_at = booking.beat
+        holders[place] = sleepers.size
+        sleepers.push(newcomer.hung_at(place, boards_at: booking.beat))
+      }
+      :leave => {
+        i = holders[place].take() else fail booking.refuse("place {number} is empty at that time")
+        sleepers[i].leaves_at = booking.beat
+      }
     }
   }
 
@@ -134,18 +145,24 @@ fn usual_engine(sleepers: [Sleeper]) -> Key {
 // An editor may show any of these as the end of a line.
 const other_line_breaks: List<Text> = ["\r", "\u{b}", "\u{c}", "\u{85}", "\u{2028}", "\u{2029}"]
 
-fn Draft.read(edit self, whole_line: Str, line_number: Int) {
+// A line without its comment, and with spaces for its tabs. Fails if it has a forbidden character.
+fn content_of(whole_line: Str) -> Text {
   if other_line_breaks.any(line_break => whole_line.contains(line_break)) {
     fail mistake("there's an unusual line break here, so save the voyage with LF or CR LF")
   }
 
   line = whole_line.cut_text("//").0.replace("\t", " ").trim()
-  if line.is_empty() { return }
 
   // An SVG file can't hold these.
   if line.has_controls() or line.contains("\u{fffe}") or line.contains("\u{ffff}") {
     fail mistake("there's a character here that can't be printed")
   }
+
+  line
+}
+
+fn Draft.read(edit self, line: Str, line_number: Int) {
+  if line.is_empty() { return }
 
   (word, after) = line.cut(' ')
   rest = (after else "").trim()
@@ -162,31 +179,41 @@ fn Draft.read(edit self, whole_line: Str, line_number: Int) {
       if @end is not none { fail mistake("there's already an end") }
       @end = parse_beat(rest)
     }
-    "deck" => {
-      if @place_count is not none {
-        fail mistake("there's already a deck, and it takes one line")
-      }
-
-      entries = rest.split('|').list()
-      @place_count = entries.size
-      for place, entry in entries {
-        if entry.trim() != "-" { @sleepers.push(parse_sleeper(entry.trim(), place)) }
-      }
-
-      if @sleepers.is_empty() { fail mistake("the deck needs at least one sleeper") }
-    }
+    "deck" => @read_deck(rest)
+    _ if word.bytes[0].is_digit() => @read_timed(word, rest, line_number)
     else => {
-      if not word.bytes[0].is_digit() {
-        fail mistake("expected title, engine, end, deck or a time such as 0:30, but found '{word}'")
-      }
-
-      if @place_count is none { fail mistake("hang the deck before the river rocks it") }
-      if rest.cut(' ').0 is "board" | "leave" {
-        @bookings.push(parse_booking(word, rest, line_number))
-      } else {
-        @rockings.push(parse_rocking(line))
-      }
+      fail mistake("expected title, engine, end, deck or a time such as 0:30, but found '{word}'")
     }
+  }
+}
+
+// Reads "Ana C4~100 | - | Caio G4~140".
+fn Draft.read_deck(edit self, row: Str) {
+  if @place_count is not none {
+    fail mistake("there's already a deck, and it takes one line")
+  }
+
+  entries = row.split('|').map(entry => entry.trim())
+  @place_count = entries.size
+  for place, entry in entries {
+    if entry == "-" { continue }
+    passenger = parse_passenger(entry) catch NameBeginsWithDash(_) {
+      fail mistake("a name can't begin with -, so put a | after the empty place in '{entry}'")
+    }
+
+    @sleepers.push(passenger.hung_at(place))
+  }
+
+  if @sleepers.is_empty() { fail mistake("the deck needs at least one sleeper") }
+}
+
+// Reads a line that begins with a time.
+fn Draft.read_timed(edit self, time: Str, words: Str, line_number: Int) {
+  if @place_count is none { fail mistake("hang the deck before the river rocks it") }
+  if words.cut(' ').0 is "board" | "leave" {
+    @bookings.push(parse_booking(time, words, line_number))
+  } else {
+    @rockings.push(parse_rocking(time, words))
   }
 }
 
@@ -195,16 +222,15 @@ fn parse_key(name: Str) -> Key {
     else fail mistake("'{name}' isn't a pitch from A0 to C8, such as D3, F#4 or Bb2")
 }
 
+// The advice for this depends on the kind of line, so each caller words it.
+data NameBeginsWithDash {}
+
 // Reads "Dona Iara D3~180 gong". The name and the voice may be left out.
-fn parse_sleeper(entry: Str, place: Size, is_newcomer: Bool = false) -> Sleeper {
+fn parse_passenger(entry: Str) -> Passenger {
   (before, some(after)) = entry.cut('~')
     else fail mistake("expected a sleeper such as 'Iara D3~180', but found '{entry}'")
 
-  if entry.starts_with("-") {
-    advice = if is_newcomer { "as it does" } else { "so put a | after the empty place" }
-    fail mistake("a name can't begin with -, {advice} in '{entry}'")
-  }
-
+  if entry.starts_with("-") { fail NameBeginsWithDash {} }
   if after.has('~') { fail mistake("put a | between the sleepers in '{entry}'") }
   key = parse_key(before.words().last() else "")
   (length, voice_name) = after.trim().cut(' ')
@@ -213,7 +239,7 @@ fn parse_sleeper(entry: Str, place: Size, is_newcomer: Bool = false) -> Sleeper 
 
   name = (voice_name else "bell").trim()
   voice = Voice.from_name(name) else fail mistake("'{name}' isn't bell, gong or marimba")
-  Sleeper { label: before.trim(), key, rope, voice, place }
+  Passenger { label: before.trim(), key, rope, voice }
 }
 
 fn parse_rope(length: Str) -> Rope? { Rope.of(try length.parse_digits(10)) }
@@ -236,21 +262,30 @@ fn parse_booking(time: Str, words: Str, line_number: Int) -> Booking {
       fail mistake("leave takes only a place, such as: 1:30 leave 3")
     }
 
-    return Booking { line_number, beat, place_number, newcomer: none }
+    return Booking { line_number, beat, place_number, request: :leave }
   }
 
   if words.has('|') { fail mistake("board takes one sleeper, so give each a line") }
 
-  // The newcomer is given their place once it's been checked.
-  newcomer = parse_sleeper((entry else "").trim(), 0, is_newcomer: true)
-  Booking { line_number, beat, place_number, newcomer }
+  Booking {
+    line_number,
+    beat,
+    place_number,
+    request: :board(parse_newcomer((entry else "").trim())),
+  }
+}
+
+fn parse_newcomer(entry: Str) -> Passenger {
+  parse_passenger(entry) catch NameBeginsWithDash(_) {
+    fail mistake("a name can't begin with -, as it does in '{entry}'")
+  }
 }
 
 fn parse_place_number(digits: Str) -> Int? { Int.of(try digits.parse_digits(10)) }
 
-// Reads "1:05 barge >>>".
-fn parse_rocking(line: Str) -> Rocking {
-  [time, name, arrows] = line.words().list()
+// Reads "barge >>>".
+fn parse_rocking(time: Str, words: Str) -> Rocking {
+  [name, arrows] = words.words().list()
     else fail mistake("expected a time, a cause and arrows, such as: 0:30 barge >>>")
 
   beat = parse_beat(time)
