@@ -1,4 +1,4 @@
-import ./river
+import ./piece
 
 test "two touches in a row of three lie side by side" {
   berths = Frozen.of(List.filled_by(3, i => deck.Berth { sleeper: i, place: i, rope: 100 }))
@@ -23,7 +23,7 @@ test "a neighbor who swings into a leaver's place keeps clear of their last tile
 test "the widest swing stays inside its panel" {
   row = each("C4~1000 | D4~10 | E4~300", "- | C4~1000 | - | E4~300 | -")
   trip = voyage.parse("deck {row}\n0:00 roll >>>>>\n0:09 log <<<<<")
-  beats = river.sail(trip)
+  beats = piece.sail(trip)
   frame = frame_for(trip, beats)
   for beat in beats {
     for i, berth in beat.berths.value {

@@ -3,8 +3,9 @@ import cli
 import io
 import system
 import ./deck { Beat }
+import ./listing
 import ./mosaic
-import ./river
+import ./piece
 import ./sound
 import ./voyage { Voyage }
 
@@ -16,21 +17,6 @@ data Options {
 }
 
 Options is cli.Cli { voyage as "VOYAGE", wav as "--wav FILE", svg as "--svg FILE" }
-
-fn print_bumps(trip: Voyage, beats: [Beat]) {
-  io.with_stdout(add => {
-    for at, beat in beats {
-      for move in beat.moves {
-        label = trip.sleepers[move.berth.sleeper].label
-        add("{voyage.format_time(at)}  {label} {move.outcome.words}\n")
-      }
-
-      for bump in beat.bumps { add("{river.describe(trip, at, beat, bump)}\n") }
-    }
-
-    if trip.end is not none { add("{voyage.format_time(beats.size)}  the end\n") }
-  })
-}
 
 table Output | noun: Str | signature: Str {
   sound      | "a sound" | "RIFF"
@@ -97,6 +83,10 @@ fn save_score(file: cli.File, trip: Voyage, beats: [Beat]) {
   io.save_or_print(file.path(), add => mosaic.write_svg(trip, beats, add))
 }
 
+fn print_list(trip: Voyage, beats: [Beat]) {
+  io.with_stdout(add => listing.write_list(trip, beats, add))
+}
+
 fn write_outputs(options: Options, trip: Voyage) {
   // No file is saved until it's known not to be the voyage, under any name.
   claim before save_sound(out, _, _) {
@@ -112,9 +102,9 @@ fn write_outputs(options: Options, trip: Voyage) {
   claim before save_score(out, _, _) { check_output(out, :score, _) returned _ }
 
   // The sound, the score and the list are each made from the whole piece.
-  claim before sound.write_wav(_, beats, _) { river.sail(trip) returned beats }
-  claim before mosaic.write_svg(_, beats, _) { river.sail(trip) returned beats }
-  claim before print_bumps(_, beats) { river.sail(trip) returned beats }
+  claim before sound.write_wav(_, beats, _) { piece.sail(trip) returned beats }
+  claim before mosaic.write_svg(_, beats, _) { piece.sail(trip) returned beats }
+  claim before listing.write_list(_, beats, _) { piece.sail(trip) returned beats }
 
   if options.wav is some(file) { check_output(file, :sound, options.voyage) }
   if options.svg is some(file) { check_output(file, :score, options.voyage) }
@@ -122,7 +112,7 @@ fn write_outputs(options: Options, trip: Voyage) {
     fail Clash.one_file_for_both
   }
 
-  beats = river.sail(trip)
+  beats = piece.sail(trip)
   if options.wav is some(file) { save_sound(file, trip, beats) }
 
   if options.svg is some(file) {
@@ -131,7 +121,7 @@ fn write_outputs(options: Options, trip: Voyage) {
     save_score(file, trip, beats)
   }
 
-  if options.wav is none and options.svg is none { print_bumps(trip, beats) }
+  if options.wav is none and options.svg is none { print_list(trip, beats) }
   if trip.end is some(end) and beats.size > end {
     time = voyage.format_time(beats.size)
     io.print_error("hammock: the deck needs longer to settle, so the piece ends at {time}")

@@ -4,7 +4,7 @@ import markup
 import random
 import ./deck { Beat, Berth, beats_per_second }
 import ./layout { Frame, Panel, column_width, panel_width, ribbon_width, text_size, title_size }
-import ./river
+import ./listing
 import ./voyage { Voyage }
 import ./water
 
@@ -122,7 +122,8 @@ fn gold(trip: Voyage, panel: Panel) -> Text {
     x = column * column_width
     for i, y in layout.gold_ys(beat) {
       glows.add("<circle cx='{x + column_width / 2}' cy='{y}' r='26' fill='url(#glow)'/>")
-      tip: Html = "<title>{river.describe(trip, panel.first + column, beat, beat.bumps[i])}</title>"
+      tip: Html =
+        "<title>{listing.describe_bump(trip, panel.first + column, beat, beat.bumps[i])}</title>"
       tiles.add("<rect class='gold' x='{x}' y='{y - ribbon_width / 2}' ")
       tiles.add("width='{column_width}' height='{ribbon_width}'>{tip.xml()}</rect>\n")
     }

@@ -1,9 +1,10 @@
 import ./deck { Rope }
+import ./piece
 import ./voyage { Cause, Strength }
 
 fn draw(trip: Voyage) -> Text {
   var bytes = List<u8>()
-  write_svg(trip, river.sail(trip), piece => bytes.extend(piece))
+  write_svg(trip, piece.sail(trip), chunk => bytes.extend(chunk))
   bytes.into_text() else panic("an SVG file is text")
 }
 
@@ -36,7 +37,7 @@ test "the gold tiles are the bumps, each in its own beat and between its own two
   row = ropes.map(rope => "C4~{rope}").join("|")
   trip = voyage.parse("deck {row}\n0:{second.zero_pad(2)} {cause.name} {">".repeat(strength)}")
   var expected = List<(Int, Int)>()
-  for at, beat in river.sail(trip) {
+  for at, beat in piece.sail(trip) {
     for left in 0..3 {
       if beat.offsets[left] - beat.offsets[left + 1] == deck.gap {
         expected.push((at, layout.ribbon_y(left, beat.offsets[left])))
@@ -49,7 +50,7 @@ test "the gold tiles are the bumps, each in its own beat and between its own two
 
 test "each sleeper has a tile for every beat, on water of both colors" {
   svg = draw(voyage.parse("deck C4~100 | D4~100"))
-  expect svg.count("<path fill='hsl(") == 2 * river.closing_beats
+  expect svg.count("<path fill='hsl(") == 2 * piece.closing_beats
   expect svg.contains("<use href='#black") and svg.contains("<use href='#sand")
   expect gold_in(svg).is_empty()
 }

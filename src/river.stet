@@ -1,10 +1,8 @@
-// How each thing on the river pushes the hammocks.
+// How each thing on the river pushes the hammocks. Those pushes make the deck's cues, along with
+// the boardings and leavings.
 import math { pi, tau }
-import ./deck { Beat, Bump, Cue }
+import ./deck { Cue }
 import ./voyage { Cause, Rocking, Voyage }
-
-// The closing fade takes this long. With no `end` line, it starts once everyone is still.
-pub const closing_beats = 4 * deck.beats_per_second
 
 // How many beats it pushes a hammock for.
 table length(cause: Cause) -> Int {
@@ -65,7 +63,7 @@ fn add_pushes(edit cues: List<Cue>, rocking: Rocking, place_count: Size) {
 }
 
 // The cue for each beat, until the river is calm for good and the last `board` or `leave` has come.
-fn all_cues(trip: Voyage) -> List<Cue> {
+pub fn all_cues(trip: Voyage) -> List<Cue> {
   claim if trip.has_fixed_deck() {
     every cue in result { cue.moves_nobody() }
   }
@@ -85,65 +83,4 @@ fn all_cues(trip: Voyage) -> List<Cue> {
   }
 
   cues
-}
-
-// Whether everyone hangs at rest, with no bump, from before the last four seconds to the end.
-pub spec fn ends_asleep(beats: [Beat]) -> Bool {
-  closing = beats.size - 4 * deck.beats_per_second
-  closing >= 0 and every at in max(closing - 1, 0)..beats.size { deck.is_asleep(beats[at]) }
-}
-
-// The fewest beats that let the deck settle, and keep the closing fade off the last bump.
-fn shortest_piece(played: [Beat]) -> Size {
-  last_bump = played.find_last_where(beat => not beat.bumps.is_empty()) else return played.size
-  max(played.size, last_bump + 1 + closing_beats)
-}
-
-// Every beat of the piece. Both the sound and the score are made from this.
-pub fn sail(trip: Voyage) -> List<Beat> {
-  claim terminates
-  claim every beat in result { deck.is_honest(beat) }
-  claim if trip.has_fixed_deck() {
-    every beat in result { beat.offsets.size == trip.sleepers.size }
-  }
-
-  // The piece is all that the deck played, and then rest. That's four seconds of it, or else as
-  // much as reaches the `end`. It only runs past that while the deck plays, or to spare a bump the
-  // fade.
-  spec fade_beats = 4 * deck.beats_per_second
-  claim any deck.play(_, _) returned played {
-    result.size >= played.size
-      and result[..played.size] == played
-      and every at in played.size..result.size {
-        deck.is_asleep(result[at]) and result[at].moves.is_empty()
-      }
-      and if trip.end is some(end) {
-        result.size == max(end, played.size)
-          or (result.size > max(end, fade_beats)
-            and not result[result.size - fade_beats - 1].bumps.is_empty())
-      } else {
-        result.size == played.size + fade_beats
-      }
-  }
-
-  // Nobody is cut off in mid-swing, and no bump is lost in the closing fade.
-  claim if result.last() is some(last) { deck.is_asleep(last) }
-  claim every at in max(result.size - fade_beats, 0)..result.size { result[at].bumps.is_empty() }
-  claim if trip.end is none { ends_asleep(result) }
-
-  aboard = trip.first_berths()
-  var beats = deck.play(aboard, all_cues(trip))
-  berths = beats.last()?.berths else Frozen.of(aboard)
-  asleep = Beat { berths, offsets: List.filled(berths.value.size, 0), bumps: [] }
-  beat_count =
-    trip.end.map(end => max(end, shortest_piece(beats))) else (beats.size + closing_beats)
-  beats.grow_to(beat_count, asleep)
-  beats
-}
-
-// When a bump happens, and who it's between.
-pub fn describe(trip: Voyage, at: Size, beat: Beat, bump: Bump) -> Text {
-  left = trip.sleepers[beat.berths.value[bump.left].sleeper].label
-  right = trip.sleepers[beat.berths.value[bump.left + 1].sleeper].label
-  "{voyage.format_time(at)}  {left} | {right}"
 }

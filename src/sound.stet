@@ -2,8 +2,8 @@
 import math { pi }
 import ./deck { Beat, Berth }
 import ./motor { Engine }
+import ./piece
 import ./pitch
-import ./river
 import ./sines { Stereo }
 import ./strike { Din }
 import ./voices { Chime, sample_rate }
@@ -68,7 +68,7 @@ fn mix<E>(trip: Voyage, beats: [Beat], hear: fn([Stereo]) fails E) {
   }
 
   engine = Engine { hertz: pitch.hertz(trip.engine) }
-  closing_samples = river.closing_beats * samples_per_beat
+  closing_samples = piece.closing_beats * samples_per_beat
   var chimes = Map.of(trip.first_berths(), berth => (berth.sleeper, chime_for(trip, berth)))
   var solo = List.filled(samples_per_beat, 0.0)
   var block = List.filled(samples_per_beat, Stereo { left: 0.0, right: 0.0 })

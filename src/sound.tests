@@ -12,7 +12,7 @@ fn calm_beat() -> Beat {
 
 // Five seconds, with a bump at each (beat, left, force).
 fn beats_with(bumps: [(Int, Size, Int)]) -> List<Beat> {
-  var beats = List.filled(8 + river.closing_beats, calm_beat())
+  var beats = List.filled(8 + piece.closing_beats, calm_beat())
   for (at, left, force) in bumps { beats[at].bumps.push(deck.Bump { left, force }) }
   beats
 }
@@ -25,7 +25,7 @@ fn mono(trip: Voyage, beats: [Beat]) -> List<F64> {
 
 fn wav(trip: Voyage, beats: [Beat]) -> List<u8> {
   var bytes = List<u8>()
-  write_wav(trip, beats, piece => bytes.extend(piece))
+  write_wav(trip, beats, chunk => bytes.extend(chunk))
   bytes
 }
 
@@ -70,7 +70,7 @@ test "sleepers who share a pitch don't cancel each other's note" {
 test "on a deck in unison, every bump makes the note swell" {
   row = [100, 130, 140, 80].map(rope => "C4~{rope} marimba").join("|")
   trip = voyage.parse("deck {row}\n0:01 log >>>")
-  beats = river.sail(trip)
+  beats = piece.sail(trip)
   samples = mono(trip, beats)
   for at, beat in beats {
     if not beat.bumps.is_empty() { expect swell(samples, at, 60) > 0.3 }
@@ -79,7 +79,7 @@ test "on a deck in unison, every bump makes the note swell" {
 
 // The sound of one beat, in a piece with a bump at each (beat, left, force).
 fn heard_in(beat: Size, trip: Voyage, bumps: [(Int, Size, Int)]) -> List<Stereo> {
-  var beats = List.filled(beat + 1 + river.closing_beats, calm_beat())
+  var beats = List.filled(beat + 1 + piece.closing_beats, calm_beat())
   for (at, left, force) in bumps { beats[at].bumps.push(deck.Bump { left, force }) }
   block_at(beat, trip, beats)
 }
@@ -196,7 +196,7 @@ fn tapered_from(beat: Size, trip: Voyage, beats: [Beat]) -> List<Stereo> {
 
 // Compares the notes that one beat's bumps strike with the same piece without those bumps.
 fn expect_stronger_notes(beat: Size, trip: Voyage, beats: [Beat]) {
-  rest = List.filled(16 + river.closing_beats, Beat { ..beats[beat], bumps: [] })
+  rest = List.filled(16 + piece.closing_beats, Beat { ..beats[beat], bumps: [] })
   without = tapered_from(beat, trip, beats[..beat] + rest)
   with_them = tapered_from(beat, trip, beats[..beat + 1] + rest)
   expect not beats[beat].bumps.is_empty()
@@ -215,7 +215,7 @@ test "in the bass, a bump doesn't silence a note that's a semitone from a louder
   )
 
   trip = voyage.parse(text)
-  expect_stronger_notes(beat, trip, river.sail(trip))
+  expect_stronger_notes(beat, trip, piece.sail(trip))
 }
 
 // Up to five sleepers whose notes meet or nearly meet each other, their overtones and the engine's.
@@ -369,7 +369,7 @@ test "a sleeper's position in the stereo goes by their place, counting the empty
 // One beat of a voyage's own sound.
 fn heard_at(beat: Size, text: Str) -> List<Stereo> {
   trip = voyage.parse("engine A1\n{text}")
-  block_at(beat, trip, river.sail(trip))
+  block_at(beat, trip, piece.sail(trip))
 }
 
 test "a leaver's last note rings out, and neither leaving nor boarding makes a sound" {
@@ -400,13 +400,13 @@ test "before a later end, the notes ring on and the engine drones until the last
   // Without an end, this fades from beat 4, and is over at beat 36.
   text = "deck C5~100 | F5~100 gong\n0:00 log >>\n0:00.375 leave 1\n0:00.375 leave 2\n"
   trip = voyage.parse("engine A1\n{text}end 0:10")
-  samples = mono(trip, river.sail(trip))
+  samples = mono(trip, piece.sail(trip))
   expect samples.size == 10 * sample_rate and samples.last() == 0.0
   expect note_level(samples, 40, 77) > 0.1
 
   // Until its fade, it sounds just like a piece that goes on, and then it falls evenly.
   longer_trip = Voyage { ..trip, end: 14 * deck.beats_per_second }
-  longer = mono(longer_trip, river.sail(longer_trip))
+  longer = mono(longer_trip, piece.sail(longer_trip))
   expect samples[..6 * sample_rate] == longer[..6 * sample_rate]
   for second in 6..10 {
     span = second * sample_rate
