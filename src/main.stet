@@ -73,6 +73,15 @@ fn is_one_output(first: cli.File, second: cli.File) -> Bool {
   io.is_within(first.path(), second.path()) and io.is_within(second.path(), first.path())
 }
 
+// Both are checked before either is saved.
+fn check_outputs(options: Options) {
+  if options.wav is some(file) { check_output(file, :sound, options.voyage) }
+  if options.svg is some(file) { check_output(file, :score, options.voyage) }
+  if options.wav is some(wav) and options.svg is some(svg) and is_one_output(wav, svg) {
+    fail Clash.one_file_for_both
+  }
+}
+
 fn save_sound(file: cli.File, trip: Voyage, beats: [Beat]) {
   io.save_or_print(file.path(), add => sound.write_wav(trip, beats, add))
 }
@@ -83,11 +92,30 @@ fn save_score(file: cli.File, trip: Voyage, beats: [Beat]) {
   io.save_or_print(file.path(), add => mosaic.write_svg(trip, beats, add))
 }
 
+fn save_outputs(options: Options, trip: Voyage, beats: [Beat]) {
+  proved require every beat in beats { deck.is_honest(beat) }
+
+  if options.wav is some(file) { save_sound(file, trip, beats) }
+
+  if options.svg is some(file) {
+    // A link to a new file only turns out to be that file once it exists.
+    if is_same(options.wav, file) { fail Clash.one_file_for_both }
+    save_score(file, trip, beats)
+  }
+}
+
 fn print_list(trip: Voyage, beats: [Beat]) {
   io.with_stdout(add => listing.write_list(trip, beats, add))
 }
 
-fn write_outputs(options: Options, trip: Voyage) {
+fn warn_if_late(trip: Voyage, beats: [Beat]) {
+  if trip.end is some(end) and beats.size > end {
+    time = voyage.format_time(beats.size)
+    io.print_error("hammock: the deck needs longer to settle, so the piece ends at {time}")
+  }
+}
+
+fn perform(options: Options, trip: Voyage) {
   // No file is saved until it's known not to be the voyage, under any name.
   claim before save_sound(out, _, _) {
     io.is_same_file(out.path(), options.voyage.path()) returned false
@@ -106,26 +134,15 @@ fn write_outputs(options: Options, trip: Voyage) {
   claim before mosaic.write_svg(_, beats, _) { piece.sail(trip) returned beats }
   claim before listing.write_list(_, beats, _) { piece.sail(trip) returned beats }
 
-  if options.wav is some(file) { check_output(file, :sound, options.voyage) }
-  if options.svg is some(file) { check_output(file, :score, options.voyage) }
-  if options.wav is some(wav) and options.svg is some(svg) and is_one_output(wav, svg) {
-    fail Clash.one_file_for_both
-  }
-
+  check_outputs(options)
   beats = piece.sail(trip)
-  if options.wav is some(file) { save_sound(file, trip, beats) }
-
-  if options.svg is some(file) {
-    // A link to a new file only turns out to be that file once it exists.
-    if is_same(options.wav, file) { fail Clash.one_file_for_both }
-    save_score(file, trip, beats)
+  if options.wav is none and options.svg is none {
+    print_list(trip, beats)
+  } else {
+    save_outputs(options, trip, beats)
   }
 
-  if options.wav is none and options.svg is none { print_list(trip, beats) }
-  if trip.end is some(end) and beats.size > end {
-    time = voyage.format_time(beats.size)
-    io.print_error("hammock: the deck needs longer to settle, so the piece ends at {time}")
-  }
+  warn_if_late(trip, beats)
 }
 
 fn report(exit_code: u8, message: Str) -> u8 {
@@ -133,15 +150,15 @@ fn report(exit_code: u8, message: Str) -> u8 {
 }
 
 fn main() -> u8 {
-  // Every change to a file is one of the saves that `write_outputs` checks.
+  // Every change to a file is one of the saves that `perform` checks.
   claim never uses files except [files.read, save_sound, save_score]
-  claim never uses files except [files.read, write_outputs]
-  claim before write_outputs(given, _) { io.read_text(given.voyage.path(), _) returned _ }
+  claim never uses files except [files.read, perform]
+  claim before perform(given, _) { io.read_text(given.voyage.path(), _) returned _ }
 
   options = cli.read<Options>("hammock") catch e { return cli.report(e) }
   text = io.read_text(options.voyage.path()) catch e { return report(2, "{e}") }
   trip = voyage.parse(text) catch e { return report(1, "{e}") }
-  write_outputs(options, trip) catch e {
+  perform(options, trip) catch e {
     return report(if e is Clash(_) { 2 } else { 3 }, "{e}")
   }
 
