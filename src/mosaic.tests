@@ -28,7 +28,8 @@ fn gold_in(svg: Str) -> List<(Int, Int)> {
 
 type Second = Int where 0 <= it < 60
 
-test "the gold tiles are the bumps, each in its own beat and between its own two ribbons" (
+// test/look_at_the_score.py checks the tiles against the ribbons as they're drawn.
+test "the gold tiles are the bumps, each in its own beat and where its two hammocks meet" (
   ropes: [Rope; 4],
   second: Second,
   cause: Cause,

@@ -64,14 +64,14 @@ test "a log's shove reaches the far end through unequal ropes" {
 type EarlyBeat = Int where 0 <= it < 60 * deck.beats_per_second
 data Line { beat: EarlyBeat, cause: Cause, heading: Heading, strength: Strength }
 
+fn Line.written(self) -> Text {
+  "{voyage.format_time(@beat)} {@cause.name} {voyage.arrows_for(@heading, @strength)}"
+}
+
 // Each bump and its beat, in a voyage with these ropes and these lines.
 fn music(ropes: [Rope], lines: [Line]) -> List<(Int, Bump)> {
   var text = "deck {ropes.map(rope => "C4~{rope}").join("|")}\n", bumps = List<(Int, Bump)>()
-  for line in lines {
-    arrows = voyage.arrows_for(line.heading, line.strength)
-    text += "{voyage.format_time(line.beat)} {line.cause.name} {arrows}\n"
-  }
-
+  for line in lines { text += "{line.written()}\n" }
   for at, beat in sail(voyage.parse(text)) {
     for bump in beat.bumps { bumps.push((at, bump)) }
   }
@@ -116,9 +116,8 @@ test "a boarding or a leaving changes no swing or bump before its time" (
   at: EarlyBeat,
   is_leaving: Bool,
 ) {
-  arrows = voyage.arrows_for(line.heading, line.strength)
-  rocking = "{voyage.format_time(line.beat)} {line.cause.name} {arrows}"
-  text = "deck C4~{ropes[0]} | - | C4~{ropes[1]} | C4~{ropes[2]}\n0:00 log <<<<<\n{rocking}\n"
+  text =
+    "deck C4~{ropes[0]} | - | C4~{ropes[1]} | C4~{ropes[2]}\n0:00 log <<<<<\n{line.written()}\n"
   booking = if is_leaving { "leave 3" } else { "board 2 D4~100" }
   without = sail(voyage.parse(text))
   with_it = sail(voyage.parse("{text}{voyage.format_time(at)} {booking}"))
@@ -146,10 +145,9 @@ test "an end changes nothing but how long the deck rests" (
   leaves_at: EarlyBeat,
   end: u8,
 ) {
-  arrows = voyage.arrows_for(line.heading, line.strength)
   text = """
     deck C4~{ropes[0]} | D4~{ropes[1]}
-    {voyage.format_time(line.beat)} {line.cause.name} {arrows}
+    {line.written()}
     {voyage.format_time(leaves_at)} leave 2
     """
   without = sail(voyage.parse(text))

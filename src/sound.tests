@@ -10,9 +10,9 @@ fn calm_beat() -> Beat {
   Beat { berths: Frozen.of(berths), offsets: List.filled(12, 0), bumps: [] }
 }
 
-// Five seconds, with a bump at each (beat, left, force).
-fn beats_with(bumps: [(Int, Size, Int)]) -> List<Beat> {
-  var beats = List.filled(8 + piece.closing_beats, calm_beat())
+// Some beats with a bump at each (beat, left, force), and then the closing fade's four seconds.
+fn beats_with(bumps: [(Int, Size, Int)], beats_before_fade: Size = 8) -> List<Beat> {
+  var beats = List.filled(beats_before_fade + piece.closing_beats, calm_beat())
   for (at, left, force) in bumps { beats[at].bumps.push(deck.Bump { left, force }) }
   beats
 }
@@ -77,27 +77,33 @@ test "on a deck in unison, every bump makes the note swell" {
   }
 }
 
-// The sound of one beat, in a piece with a bump at each (beat, left, force).
-fn heard_in(beat: Size, trip: Voyage, bumps: [(Int, Size, Int)]) -> List<Stereo> {
-  var beats = List.filled(beat + 1 + piece.closing_beats, calm_beat())
-  for (at, left, force) in bumps { beats[at].bumps.push(deck.Bump { left, force }) }
-  block_at(beat, trip, beats)
-}
+type Excerpt { samples: List<Stereo> }
 
-fn block_at(beat: Size, trip: Voyage, beats: [Beat]) -> List<Stereo> {
-  var at = 0
+// The sound of `count` beats from `first` on. It leaves the mix as soon as it has them, by failing
+// with them, so that a test needn't wait for the closing seconds.
+fn excerpt(trip: Voyage, beats: [Beat], first: Size, count: Size) -> List<Stereo> {
+  var samples = List<Stereo>(), at = 0
   mix(trip, beats, block => {
-    if at == beat { fail Heard { block: copy block } }
+    if at >= first { samples.extend(block) }
     at += 1
-  }) catch Heard(heard) {
-    return heard.block
+    if at == first + count { fail Excerpt { samples: copy samples } }
+  }) catch Excerpt(done) {
+    return done.samples
   }
 
-  panic("the beat is in the piece")
+  panic("the beats are in the piece")
 }
 
-// Stops the mix, so that a test needn't wait for the closing seconds.
-type Heard { block: List<Stereo> }
+// The sound of one beat, if the only bumps are these, at each (beat, left, force).
+fn staged_sound(beat: Size, trip: Voyage, bumps: [(Int, Size, Int)]) -> List<Stereo> {
+  excerpt(trip, beats_with(bumps, beats_before_fade: beat + 1), beat, 1)
+}
+
+// The sound of one beat, with the bumps that the voyage's own river brings.
+fn sailed_sound(beat: Size, text: Str) -> List<Stereo> {
+  trip = voyage.parse("engine A1\n{text}")
+  excerpt(trip, piece.sail(trip), beat, 1)
+}
 
 // A note's power in both ears together.
 fn note_power(block: [Stereo], key: Key) -> F64 {
@@ -114,7 +120,8 @@ fn power(block: [Stereo]) -> F64 {
 test "the engine doesn't cancel the note of a sleeper who shares its pitch" {
   trip = voyage.parse("deck D2~100 | A4~100")
   at: Size = each(16..24)
-  expect note_power(heard_in(at, trip, [(at, 0, 0)]), 38) > note_power(heard_in(at, trip, []), 38)
+  expect note_power(staged_sound(at, trip, [(at, 0, 0)]), 38)
+    > note_power(staged_sound(at, trip, []), 38)
 }
 
 test "a gong's overtones don't cancel a bump with the sleeper an octave above" {
@@ -126,8 +133,8 @@ test "a gong's overtones don't cancel a bump with the sleeper an octave above" {
     (13, 0, 15_294),
     (16, 0, 45_725),
   ]
-  without = heard_in(17, trip, past)
-  with_it = heard_in(17, trip, past + [(17, 0, 0)])
+  without = staged_sound(17, trip, past)
+  with_it = staged_sound(17, trip, past + [(17, 0, 0)])
   expect note_power(with_it, 64) > note_power(without, 64)
   expect power(with_it) > power(without)
 }
@@ -135,20 +142,28 @@ test "a gong's overtones don't cancel a bump with the sleeper an octave above" {
 test "a gong's shimmer doesn't cancel a high note that it drifts past within the beat" {
   trip = voyage.parse("engine G#4\ndeck G#6~100 gong | G#4~100 gong | G#5~100")
   past: List<(Int, Size, Int)> = [(4, 1, 11_233), (5, 0, 80_389), (6, 0, 21_249)]
-  expect note_power(heard_in(8, trip, past + [(8, 1, 0)]), 80)
-    > note_power(heard_in(8, trip, past), 80)
+  expect note_power(staged_sound(8, trip, past + [(8, 1, 0)]), 80)
+    > note_power(staged_sound(8, trip, past), 80)
 }
 
-// Three sleepers within two octaves of the engine. Half of their notes are among its overtones.
-fn draw_trio(edit rng: random.Rng) -> Voyage {
-  engine = Key(rng.between(21, 84))
-  sleepers = List.filled_by(3, place => {
-    step = if rng.below(2) == 0 { [0, 12, 19, 24][rng.below(4)] } else { rng.below(25) }
-    voice = voyage.Voice.all[rng.below(3)]
-    voyage.Sleeper { label: "", key: Key(engine + step), rope: 100, voice, place }
+// A deck of sleepers in any voices. `draw_step` gives each one's semitones above the engine.
+fn draw_deck(
+  edit rng: random.Rng,
+  engine: Key,
+  place_count: Size,
+  draw_step: fn(edit random.Rng) -> Int,
+) -> Voyage {
+  sleepers = List.filled_by(place_count, place => {
+    key = Key(engine + draw_step(edit rng))
+    voyage.Sleeper { label: "", key, rope: 100, voice: voyage.Voice.all[rng.below(3)], place }
   })
 
-  Voyage { title: "", engine, place_count: 3, sleepers, rockings: [] }
+  Voyage { title: "", engine, place_count, sleepers, rockings: [] }
+}
+
+// Within two octaves of the engine, and half of the time among its overtones.
+fn draw_wide_step(edit rng: random.Rng) -> Int {
+  if rng.below(2) == 0 { [0, 12, 19, 24][rng.below(4)] } else { rng.below(25) }
 }
 
 // Below C3, two keys can be under 8 Hz apart, and one beat is too short to measure them separately.
@@ -159,15 +174,16 @@ test "whatever is sounding, the faintest bump makes it louder, and each of its n
 ) {
   set_time_limit(120s)
   var rng = random.new(seed)
-  trip = draw_trio(edit rng)
+  engine = Key(rng.between(21, 84))
+  trip = draw_deck(edit rng, engine, 3, draw_wide_step)
   past = List.filled_by(
     rng.below(6),
     _ => (Int(rng.below(8)), Size(rng.below(2)), Int(rng.below(deck.gap))),
   )
   for at in 8..12 {
-    without = heard_in(at, trip, past)
+    without = staged_sound(at, trip, past)
     for left in 0..2 {
-      with_it = heard_in(at, trip, past + [(at, left, 0)])
+      with_it = staged_sound(at, trip, past + [(at, left, 0)])
       expect power(with_it) > power(without)
       for sleeper in trip.sleepers[left..left + 2] {
         if sleeper.key >= lowest_measurable_key {
@@ -181,14 +197,9 @@ test "whatever is sounding, the faintest bump makes it louder, and each of its n
 // The two seconds from the start of a beat, through a Hann window. That tells even the lowest note
 // from the next.
 fn tapered_from(beat: Size, trip: Voyage, beats: [Beat]) -> List<Stereo> {
-  var heard = List<Stereo>()
-  mix(trip, beats, block => {
-    heard.extend(block)
-    if heard.size == (beat + 16) * samples_per_beat { fail Heard { block: [] } }
-  }) catch Heard(_) {}
-
+  samples = excerpt(trip, beats, beat, 16)
   List.filled_by(2 * sample_rate, i => {
-    sample = heard[beat * samples_per_beat + i]
+    sample = samples[i]
     weight = 1.0 - (pi * F64(i) / F64(sample_rate)).cos()
     Stereo { left: weight * sample.left, right: weight * sample.right }
   })
@@ -218,17 +229,9 @@ test "in the bass, a bump doesn't silence a note that's a semitone from a louder
   expect_stronger_notes(beat, trip, piece.sail(trip))
 }
 
-// Up to five sleepers whose notes meet or nearly meet each other, their overtones and the engine's.
-// Half of these decks start in the lowest octave.
-fn draw_cluster(edit rng: random.Rng) -> Voyage {
-  engine = Key(rng.between(21, if rng.below(2) == 0 { 32 } else { 84 }))
-  sleepers = List.filled_by(rng.between(2, 5), place => {
-    step = [0, 0, 0, 1, 1, 1, 2, 3, 12, 13, 19, 24][rng.below(12)]
-    voice = voyage.Voice.all[rng.below(3)]
-    voyage.Sleeper { label: "", key: Key(engine + step), rope: 100, voice, place }
-  })
-
-  Voyage { title: "", engine, place_count: sleepers.size, sleepers, rockings: [] }
+// Notes this far above the engine meet or nearly meet each other, their overtones and the engine's.
+fn draw_close_step(edit rng: random.Rng) -> Int {
+  [0, 0, 0, 1, 1, 1, 2, 3, 12, 13, 19, 24][rng.below(12)]
 }
 
 // Up to 20 beats of bumps. The last has at least one, and they're the faintest, which are the
@@ -255,8 +258,11 @@ test "at every pitch, a bump strengthens both its notes, alone or in a chord" (s
   set_time_limit(120s)
   var rng = random.new(seed)
   for _ in 0..4 {
-    trip = draw_cluster(edit rng)
-    beats = draw_peal(edit rng, trip.sleepers.size - 1)
+    // Half of these decks start in the lowest octave.
+    engine = Key(rng.between(21, if rng.below(2) == 0 { 32 } else { 84 }))
+    place_count = rng.between(2, 5)
+    trip = draw_deck(edit rng, engine, place_count, draw_close_step)
+    beats = draw_peal(edit rng, place_count - 1)
     expect_stronger_notes(beats.size - 1, trip, beats)
   }
 }
@@ -363,13 +369,7 @@ test "a piece that a WAV file can't hold is refused" {
 test "a sleeper's position in the stereo goes by their place, counting the empty ones" {
   sparse = voyage.parse("engine A1\ndeck - | - | C5~100 | F5~100 | -")
   full = voyage.parse("engine A1\ndeck D4~100 | D4~100 | C5~100 | F5~100 | D4~100")
-  expect heard_in(2, sparse, [(2, 0, 0)]) == heard_in(2, full, [(2, 2, 0)])
-}
-
-// One beat of a voyage's own sound.
-fn heard_at(beat: Size, text: Str) -> List<Stereo> {
-  trip = voyage.parse("engine A1\n{text}")
-  block_at(beat, trip, piece.sail(trip))
+  expect staged_sound(2, sparse, [(2, 0, 0)]) == staged_sound(2, full, [(2, 2, 0)])
 }
 
 test "a leaver's last note rings out, and neither leaving nor boarding makes a sound" {
@@ -377,8 +377,8 @@ test "a leaver's last note rings out, and neither leaving nor boarding makes a s
   text = "deck C5~100 | F5~100 gong\n0:00 log >>\n"
   changes = "0:00.375 leave 2\n{each("", "0:00.375 board 2 A5~100 marimba")}"
   at: Size = each(3, 4, 12)
-  expect note_power(heard_at(at, text), 77) > 0.05
-  expect heard_at(at, text + changes) == heard_at(at, text)
+  expect note_power(sailed_sound(at, text), 77) > 0.05
+  expect sailed_sound(at, text + changes) == sailed_sound(at, text)
 }
 
 test "a bump rings the note and voice of whoever hangs there now, from their place" {
@@ -391,9 +391,9 @@ test "a bump rings the note and voice of whoever hangs there now, from their pla
     0:01 board 2 B5~100
     """
 
-  always_there = heard_at(4, "deck C5~100 | A5~140 marimba | -\n0:00.25 log >>")
+  always_there = sailed_sound(4, "deck C5~100 | A5~140 marimba | -\n0:00.25 log >>")
   expect note_power(always_there, 81) > 0.05
-  expect heard_at(4, changed) == always_there
+  expect sailed_sound(4, changed) == always_there
 }
 
 test "before a later end, the notes ring on and the engine drones until the last four seconds" {
