@@ -1,22 +1,42 @@
 # Hammock Music from Manaus
 
-Write down who hangs where on a river ferry and when the boat rolls. You get the music of their
-collisions as a WAV file, and its score as an SVG mosaic with a gold tile at every touch.
+This command makes music from a river ferry's passenger list. You write a *voyage*, which says who
+hangs a hammock where and when the river rocks the boat. The hammocks swing, and whenever two neighbors
+bump, both their notes ring. You get the sound as a WAV file, and its score as an SVG mosaic with a gold
+tile at every touch.
+
+## Playing a voyage
+
+Run these from the project's top folder. They build the command, and play a sample in which a dozen
+sleepers meet a barge.
 
     stet build
     tmp/main voyages/night-boat.txt --wav tmp/night-boat.wav --svg tmp/night-boat.svg
-    tmp/main voyages/night-boat.txt
 
-That plays the sample voyage, in which a dozen sleepers meet a barge. Give `--wav`, `--svg` or both.
-With neither, it lists each bump's time and sleepers, and who boards, leaves or misses the boat. It
-exits with 1 for a mistake in the voyage, 2 for a wrong command line or a voyage that it can't read,
-and 3 if it can't write.
+Open the sound in any player, and the score in a browser. A second sample, `voyages/two-ports.txt`,
+calls at two ports and changes its harmony at each.
+
+You can give `--wav`, `--svg` or both. With neither, the command lists each bump's time and sleepers,
+and who boards, leaves or misses the boat. Here a log knocks one sleeper into another:
+
+    printf 'deck Ana C4~100 | Bia E4~140\n0:01 log >>\n' > tmp/pair.txt
+    tmp/main tmp/pair.txt
+
+That prints:
+
+    0:01.250  Ana C4 | Bia E4
+    0:04.125  Ana C4 | Bia E4
+    0:07.125  Ana C4 | Bia E4
+    0:10.125  Ana C4 | Bia E4
+    0:13.250  Ana C4 | Bia E4
+    0:16.500  Ana C4 | Bia E4
+
+The command exits with 1 for a mistake in the voyage, 2 for a wrong command line or a voyage that it
+can't read, and 3 if it can't write.
 
 An output only replaces a file that's empty, or that begins with `RIFF` for the sound or `<svg` for the
 score. The command refuses any other, even through a link: it names the file, saves neither output and
 exits with 2.
-
-A second sample, `voyages/two-ports.txt`, calls at two ports and changes its harmony at each.
 
 ## The notation
 
@@ -42,7 +62,7 @@ lowest note, moved into the octave that starts at A1. So `deck C4~100` drones on
 Each of the river's lines has a time in minutes and seconds, under six hours, then a cause, and one
 to five arrows. More arrows push harder. `>` goes from the bow to the stern, and `<` the other way.
 These lines come after the deck line, in any order. The deck moves in beats of an eighth of a second,
-so each time goes to the nearest beat, and every bump falls on one.
+so each time goes to the nearest beat, and every bump falls on one. A graze between two beats isn't seen.
 
 | Cause | What it does |
 |-|-|
@@ -50,6 +70,8 @@ so each time goes to the nearest beat, and every bump falls on one.
 | `roll` | Heaves the whole deck at once. |
 | `wake` | Sends one wave along the deck. |
 | `barge` | Sends 48 seconds of waves along the deck, the long ones first. |
+
+A shove weakens between bumps, so on a long deck it may not reach the far end.
 
 A bump strengthens both its notes at every pitch, taking both ears together over the next two seconds.
 Notes and overtones that are close in pitch may still waver against each other, and one ear alone may
@@ -101,65 +123,40 @@ from the one before it. Boardings, leavings and misses are marked below the pane
 
 ## What's proved, and what's tested
 
-**Proved,** for every deck and whatever the river does. The deck moves in beats of an eighth of a
-second, and a graze between two beats isn't seen.
+`stet prove` checks the proofs, and `stet test --scripts` runs the tests.
+
+**These are proved** for every deck, whatever the river does:
 - Only neighbors who are aboard and touch bump. At the end of each beat, every two who touch have
   exactly one bump, and nobody has passed through a neighbor.
-- Left alone, the deck keeps losing energy until everyone hangs still, and it always gets there, with
-  nobody left waiting. The piece has all of that settling, and then only rest. The sound, the score
-  and the list are each given the whole piece.
+- Left alone, the deck always settles, with nobody left waiting. The piece has all of that settling,
+  and the sound, the score and the list are each given the whole piece.
 - A piece never stops before its `end`, and has no bump in its last four seconds. With no `end`,
-  everyone is still for those four seconds. That a piece is no longer than it needs to be is only
-  tested, and so is that the sound, the score and `the end` show its length.
+  everyone is still for those seconds.
 - Each bump is given one gold tile, where its two hammocks meet, and no two tiles of one beat overlap.
-  That the ribbons are drawn through those same points is only tested.
-- Each ribbon stays inside its panel, no panel covers another, and the page is tall enough for all of
-  them. A panel's marks for boardings, leavings and misses each have their own room.
-- The sound has two strikes for each bump. Whose notes they are, when, how loud and that they make
-  those notes stronger is only tested.
-- Only saving the sound and saving the score can change a file, and neither starts until the file
-  system has said that its output isn't the voyage being played, and what the file holds has been
-  checked. That this check refuses every other voyage, and that each save then writes just its output, is
-  only tested. Another program could still change the files between the check and the save.
+  Ribbons stay inside their panels, panels don't overlap and the page is tall enough for them, and each
+  mark for a boarding, a leaving or a miss has its own room. These proofs are about the positions that
+  are worked out, and drawing them is only tested.
+- The sound has two strikes for each bump. Whose notes they are, when they come and how loud they are
+  is only tested.
+- Only the two saves can change a file. Neither starts until its output is known not to be the voyage
+  being played, and what it holds has been checked. That this check refuses every other voyage is only
+  tested, and another program could still change the file between the check and the save.
 
-The score's proofs are about the positions that are worked out. Drawing them as SVG, and how wide words
-are, is only tested.
+**These are proved for one step by itself.** That a voyage takes each step on the right beat, and does
+nothing else to the hammocks, is only tested.
+- A newcomer boards at rest and never onto anybody, and a leaver is no longer aboard or waiting. Neither
+  changes anybody else's swing.
+- Two whose swings have met bump, and whoever touches nobody swings as if alone. A bump loses none of
+  its shove, and two who run into each other trade speeds if neither touches a third.
 
-**Proved for one boarding, leaving or swing by itself.** That a voyage takes these steps on the right
-beats, lists them there and does nothing else to the hammocks is only tested.
-- A newcomer boards at rest and never onto anybody, and a still deck always has room for them. A leaver
-  is then neither aboard nor waiting. Neither changes anybody else's position or speed.
-- Two whose swings have met by the end of a beat bump, and whoever touches nobody swings as if alone.
-- A bump loses none of its shove, and two who run into each other trade speeds if neither touches a
-  third. A shove weakens between bumps, so on a long deck it may not reach the far end.
+**Everything else is only tested:**
+- The tests cover reading the notation, the river's waves, how fast a rope swings, how soon the deck
+  settles, and that a save writes just its output, all or nothing.
+- Random voyages are compared with a plain model, and four voyages' outputs are pinned by checksums.
+- Scores are read back to check their gold tiles, ribbons and lettering. No test renders the picture.
+- Sounds are measured to check that each bump strengthens both its notes at its tile's moment. That
+  can't say whether an ear picks a faint bump out of a loud peal.
+- A piece is no longer than it needs to be, and the sound, the score and `the end` have one length.
 
-**Only tested:**
-- What the SVG shows. Six scores are read back by where things lie on the page. In those, each gold
-  tile is at its bump's time by the clock above it, is between the ribbons that have its sleepers'
-  names, and has no other shape painted over it. The lettering is on the page and doesn't overlap,
-  going by the widths of DejaVu Serif. Each has a size in pixels at which its lettering is at least 12
-  high. No test renders the picture.
-- That in both samples and 42 hard swings, each gold tile is between its own two ribbons as they're
-  drawn and touches both, and that ribbons are unbroken and never overlap.
-- Whole voyages with empty places, boardings and leavings. The lists of 400 random ones, 100 with an
-  `end`, match a plain model's. So do the ribbons, gold tiles, names, numbers, marks and heading of 41
-  scores, in which each ribbon differs in color from the one before it.
-- That a voyage keeps its list and its length. The outputs of two voyages and of both samples are
-  pinned by their checksums.
-- That the WAV, the SVG and `the end` have one length, for eight voyages with an `end`, and that the
-  engine and the notes go on until the closing fade.
-- That a leaver's note rings out, and a bump rings whoever hangs there then, from their place.
-- How it sounds: that a bump rings both notes on its moment, even a faint one or one in a chord, and
-  that the bow is on the left. On random decks of three, a bump makes the sound louder than it would
-  have been within its own beat, and each of its notes too from C3 up. On random decks of two to five,
-  from A0 up, each note is stronger over the next two seconds. Those take both ears together. One test
-  finds the strikes in both channels of each sample's WAV, and compares them with the gold tiles in its
-  SVG to the millisecond. These are measurements, and can't say whether an ear picks a faint bump out
-  of a loud peal.
-- That a longer rope swings more slowly, for every length, and that a shove crosses a short deck.
-- That settling takes under ten minutes, and that everybody who waited has boarded or missed the boat.
-- The river's waves, that they reach the hammocks, and that a line changes no bump before its time.
-- Reading the notation, the line that a mistake is reported with, and that a save is all or nothing.
-
-**Checked at run time:** that no number overflows, no sample clips, and the piece fits in a WAV file.
-The proofs are about runs that pass those checks.
+**Every run checks** that no number overflows, no sample clips, and the sound fits in a WAV file. The
+proofs are about runs that pass those checks.
