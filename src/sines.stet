@@ -5,7 +5,10 @@ import vectors { Vec2, vec2 }
 // These are multiplied and divided as complex numbers.
 pub type Point = Vec2<F64>
 
-pub fn times(a: Point, b: Point) -> Point { vec2(a.x * b.x - a.y * b.y, a.x * b.y + a.y * b.x) }
+// This runs for every sample of every wave, and a test's build wouldn't inline it unasked.
+pub inline fn times(a: Point, b: Point) -> Point {
+  vec2(a.x * b.x - a.y * b.y, a.x * b.y + a.y * b.x)
+}
 
 pub fn over(a: Point, b: Point) -> Point { times(a, vec2(b.x, -b.y)).scale(1.0 / b.dot(b)) }
 
